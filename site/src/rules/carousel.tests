@@ -1,0 +1,22 @@
+const carousel = Carousel { inner: 300, middle: -200, outer: 100 }
+
+fn at(radius: Int, degrees: Int) -> Spot { Spot { radius, angle: degrees * 100 } }
+
+test "each ring carries its fixtures at its own speed" {
+  expect carousel.place(Fixture { ring: :inner, home: at(2900, 10) }, 30) == at(2900, 100)
+  expect carousel.place(Fixture { ring: :middle, home: at(5100, 10) }, 30) == at(5100, 310)
+  expect carousel.place(Fixture { ring: :outer, home: at(7300, 10) }, 30) == at(7300, 40)
+}
+
+test "to a rider, someone who stands still drifts backward" {
+  expect carousel.seen_from(:riding(:outer), at(9000, 90), 30) == at(9000, 60)
+  expect carousel.seen_from(:riding(:middle), at(9000, 90), 30) == at(9000, 150)
+}
+
+test "the rings reach from the organ to the rim" {
+  expect ring_under(at(organ_radius - 1, 0)) is none
+  expect ring_under(at(organ_radius, 0)) == Ring.inner
+  expect ring_under(at(4001, 0)) == Ring.middle
+  expect ring_under(at(rim_radius, 0)) == Ring.outer
+  expect ring_under(at(rim_radius + 1, 0)) is none
+}
