@@ -1,6 +1,6 @@
-const carousel = Carousel { inner: 300, middle: -200, outer: 100 }
+import ./samples { at }
 
-fn at(radius: Int, degrees: Int) -> Spot { Spot { radius, angle: degrees * 100 } }
+const carousel = Carousel { inner: 300, middle: -200, outer: 100 }
 
 test "each ring carries its fixtures at its own speed" {
   expect carousel.place(Fixture { ring: :inner, home: at(2900, 10) }, 30) == at(2900, 100)
