@@ -1,4 +1,28 @@
 // Values that several files' tests share.
+import ./carousel { Carousel, Fixture, Tick, longest_tune }
+import ./round { Rival, Round }
+import ./route { Route }
 import ./spot { Spot }
 
 pub fn at(radius: Int, degrees: Int) -> Spot { Spot { radius, angle: degrees * 100 } }
+
+pub fn on_outer(degrees: Int) -> Fixture { Fixture { ring: :outer, home: at(7300, degrees) } }
+
+// Waits on the boardwalk and then walks straight in, to reach the outer lane at `arrival`.
+pub fn walk_in(degrees: Int, arrival: Tick) -> Route {
+  var route = Route(at(9300, degrees))
+  route.pause(arrival - 20, longest_tune)
+  route.head_for(at(7300, degrees), longest_tune)
+  route
+}
+
+// The outer ring turns a degree a tick, so its one animal is at 90° at tick 90, where Zita meets
+// it. An animal there is in reach from 7° away, a brass ring from 5°, and a pole from 3°.
+pub fn duel(start_degrees: Int) -> Round {
+  Round {
+    carousel: Carousel { inner: 300, middle: -200, outer: 100 },
+    music: 150,
+    start: at(9300, start_degrees),
+    rivals: [Rival { character: :zita, route: walk_in(90, 90), mount: on_outer(0) }],
+  }
+}

@@ -1,0 +1,67 @@
+// Runs a round from the first note to the last.
+import ./carousel { Tick }
+import ./crowd { Crowd, is_seated_fairly }
+import ./round { Round, brass_reach }
+import ./route { Route }
+import ./spot { Spot }
+import ./walker { Seat }
+
+// There's a crowd for each tick, from 0 until the music stops.
+pub type Ride { pub readonly crowds: List<Crowd> }
+  claim @crowds.size >= 1
+
+pub fn Ride.new(round: Round, route: Route) -> Ride {
+  claim result.crowds.size == round.music + 1
+  claim every walker in result.crowds[0].walkers { walker.seat is none }
+  claim every tick in 1..=round.music {
+    is_seated_fairly(result.crowds[tick - 1], result.crowds[tick], round, tick)
+  }
+
+  var crowds: List<Crowd> = [Crowd(round)]
+  for tick in 1..=round.music {
+    crowds.push(next_crowd(crowds[tick - 1], route, round, tick))
+  }
+
+  Ride { crowds }
+}
+
+fn next_crowd(before: Crowd, route: Route, round: Round, tick: Tick) -> Crowd {
+  claim is_seated_fairly(before, result, round, tick)
+
+  var crowd = before
+  crowd.move(route, round, tick)
+  crowd.take_seats(round, tick)
+  crowd
+}
+
+pub fn Ride.last(self) -> read Crowd { @crowds[@crowds.size - 1] }
+
+pub fn Ride.player_seat(self) -> Seat? { @last().player().seat }
+
+// Where a walker is at each tick.
+pub fn Ride.trail(self, walker: Int) -> List<Spot> {
+  @crowds.map(crowd => crowd.walkers[walker].spot)
+}
+
+// The ticks at which a pole hits the player.
+pub fn Ride.bumps(self) -> List<Tick> {
+  var ticks = List<Tick>()
+  for tick, crowd in @crowds {
+    if crowd.player().is_just_hit() { ticks.push(tick) }
+  }
+
+  ticks
+}
+
+// For each brass ring, the tick at which the player grabs it, if they do. Rivals leave them alone.
+pub fn Ride.grabs(self, round: Round) -> List<Tick?> {
+  round.brass.map(brass => {
+    for tick, crowd in @crowds {
+      if round.carousel.is_within(brass_reach, crowd.player().spot, brass, tick) {
+        return some(Tick(tick))
+      }
+    }
+
+    none
+  })
+}

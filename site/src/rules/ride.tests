@@ -1,0 +1,58 @@
+import ./carousel { Fixture }
+import ./round { Rival }
+import ./samples { at, duel, on_outer, walk_in }
+
+fn seats(ride: Ride) -> List<Seat?> { ride.last().walkers.map(walker => walker.seat) }
+
+fn seat(animal: Int, since: Tick) -> Seat? { Seat { animal, since } }
+
+test "the earliest arrival gets the seat, and a tie goes to the player" {
+  expect seats(Ride(duel(90), walk_in(90, 89))) == [seat(0, 89), none]
+  expect seats(Ride(duel(90), walk_in(90, 90))) == [seat(0, 90), none]
+  expect seats(Ride(duel(90), walk_in(90, 91))) == [none, seat(0, 90)]
+}
+
+test "someone who waits takes the animal that comes by, and rides on with it" {
+  ride = Ride(duel(60), walk_in(60, 20))
+  expect ride.player_seat() == seat(0, 53)
+  expect ride.last().player().spot == at(7300, 150)
+}
+
+test "a rival who's robbed can take another's animal" {
+  var round = duel(60)
+  round.rivals.push(Rival { character: :otto, route: walk_in(120, 140), mount: on_outer(340) })
+  expect seats(Ride(round, walk_in(60, 20))) == [seat(0, 53), seat(1, 103), none]
+}
+
+test "walking past an animal only counts as the music stops" {
+  var route = walk_in(60, 60)
+  route.head_for(at(3000, 60), 150)
+  expect Ride(duel(60), route).player_seat() is none
+  expect Ride(Round { ..duel(60), music: 62 }, route).player_seat() == seat(0, 62)
+}
+
+test "a pole that's on the line in the still picture has gone by the time the player gets there" {
+  ride = Ride(Round { ..duel(60), poles: [on_outer(60)] }, walk_in(60, 20))
+  expect ride.bumps() == []
+}
+
+test "a pole that comes round hits the player, who misses the animal while dazed" {
+  ride = Ride(Round { ..duel(60), poles: [on_outer(10)] }, walk_in(60, 20))
+  expect ride.bumps() == [47]
+  expect ride.player_seat() is none
+}
+
+test "a bump delays the rest of the line" {
+  // The middle ring turns back 2° a tick, which brings this pole to 60° at tick 42.
+  pole = Fixture { ring: :middle, home: at(5100, 144) }
+  var route = walk_in(60, 20)
+  route.head_for(at(3000, 60), 150)
+  ride = Ride(Round { ..duel(60), poles: [pole] }, route)
+  expect ride.bumps() == [40]
+  expect ride.trail(0)[61] == at(5300, 60) and ride.trail(0)[62] == at(5200, 60)
+}
+
+test "a brass ring is grabbed where it is at that moment" {
+  round = Round { ..duel(60), brass: [on_outer(60), on_outer(25)] }
+  expect Ride(round, walk_in(60, 20)).grabs(round) == [none, some(30)]
+}

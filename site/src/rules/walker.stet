@@ -1,0 +1,53 @@
+// One person's progress along their line.
+import ./carousel { Fixture, Tick, longest_tune }
+import ./round { Round, animal_reach, pole_reach }
+import ./route { Route }
+import ./spot { Spot }
+
+// Someone who's hit by a pole loses this many ticks.
+pub const daze_ticks = 21
+
+// The animal is an index into the round's rivals.
+pub data Seat { animal: Size, since: Tick }
+
+pub data Walker {
+  spot: Spot,
+  steps: Tick = 0,
+  is_at_tip: Bool = false,
+  // How many more ticks they'll spend on the floor.
+  daze: Tick = 0,
+  seat: Seat? = none,
+}
+
+pub fn Walker.is_just_hit(self) -> Bool { @daze == daze_ticks }
+
+pub fn Walker.rides(self, animal: Int) -> Bool { @seat is some(seat) and seat.animal == animal }
+
+// Takes a step, unless dazed, and then meets the poles where they are at this tick.
+pub fn Walker.walk(edit self, route: Route, round: Round, tick: Tick) {
+  claim if old @daze == 0 {
+    @is_just_hit() == any pole in round.poles {
+      @spot.distance_to(pole.home.turned(round.carousel.speed(pole.ring) * tick)) <= pole_reach
+    }
+  }
+
+  claim if old @daze > 0 { @spot == old @spot and @daze == old @daze - 1 }
+  claim @seat == old @seat
+
+  if @daze > 0 {
+    @daze -= 1
+    return
+  }
+
+  @steps = min(@steps + 1, route.ticks())
+  @spot = route.after(@steps)
+  @is_at_tip = @steps == route.ticks()
+  if round.is_on_pole(@spot, tick) { @daze = daze_ticks }
+}
+
+// Walking past an animal isn't arriving at it. You have to be standing at the end of your line,
+// except as the music stops, when being beside it is enough.
+pub fn Walker.has_arrived(self, mount: Fixture, round: Round, tick: Tick) -> Bool {
+  is_ready = (@is_at_tip and @daze == 0) or tick == round.music
+  is_ready and round.carousel.is_within(animal_reach, @spot, mount, tick)
+}
