@@ -11,9 +11,9 @@ pub table Animal | title: Str {
 
 // `pace` is about how many ticks a character takes to reach a seat in the first round.
 pub table Character | title: Str | animal: Animal | pace: Tick | color: Literal {
-  zita              | "Zita"     | :unicorn       | 105        | "#ff8fc7"
-  otto              | "Otto"     | :zebra         | 125        | "#6fd3ff"
-  mabel             | "Mabel"    | :pegasus       | 145        | "#c3a1ff"
-  felix             | "Felix"    | :stag          | 165        | "#8fe388"
-  bruno             | "Bruno"    | :pony          | 185        | "#ff9d5c"
+  zita              | "Zita"     | :unicorn       | 125        | "#ff8fc7"
+  otto              | "Otto"     | :zebra         | 140        | "#6fd3ff"
+  mabel             | "Mabel"    | :pegasus       | 155        | "#c3a1ff"
+  felix             | "Felix"    | :stag          | 172        | "#8fe388"
+  bruno             | "Bruno"    | :pony          | 190        | "#ff9d5c"
 }
