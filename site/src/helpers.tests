@@ -1,0 +1,32 @@
+// Steps that the page tests share. The geometry is worked out afresh here, so that it checks the
+// page's own.
+import test_tabs { BrowserTab, css, open_tab, wait }
+import ./rules/cast { Character }
+import ./rules/deal { Deal, deal }
+import ./rules/spot { Spot }
+
+pub fn open_fair() -> BrowserTab {
+  tab = open_tab("/?carousel=7")
+  tab.set_frame_rate(10)
+  wait(200ms)
+  tab
+}
+
+// The round that `open_fair` begins with.
+pub fn first_deal() -> Deal { deal(7, 0, Character.all) }
+
+// Where a canvas shows a spot, once that's been turned by `turn` hundredths of a degree.
+pub fn pixel(tab: BrowserTab, canvas: Str, spot: Spot, turn: Int = 0) -> (F64, F64) {
+  half = tab.bounding_box(css(canvas)).width / 2.0
+  angle = (F64(spot.angle + turn) / 100.0).to_radians()
+  radius = F64(spot.radius) / 10_200.0 * half
+  (half + radius * angle.cos(), half + radius * angle.sin())
+}
+
+pub fn color_at(tab: BrowserTab, canvas: Str, spot: Spot, turn: Int = 0) -> Text {
+  (x, y) = pixel(tab, canvas, spot, turn: turn)
+  color = tab.color_at(css(canvas), x, y)
+  "#{color.r.hex(2)}{color.g.hex(2)}{color.b.hex(2)}"
+}
+
+pub const pole_red = "#ff3b4e"

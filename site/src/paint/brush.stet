@@ -1,0 +1,67 @@
+// Small strokes that the painters share. They all work in the fairground's millimeters.
+import browser
+import math { tau }
+import ../rules/spot { Point }
+
+pub type Pen = CanvasRenderingContext2D
+
+pub const ink = "#1a0f24"
+pub const cream = "#fff6e0"
+pub const gold = "#ffc93c"
+pub const red = "#ff3b4e"
+
+pub fn circle(pen: Pen, center: Point, radius: F64) {
+  pen.begin_path()
+  pen.arc(center.x, center.y, radius, 0, tau)
+}
+
+pub fn disc(pen: Pen, center: Point, radius: F64, color: Str) {
+  circle(pen, center, radius)
+  pen.fill_style = color
+  pen.fill()
+}
+
+pub fn hoop(pen: Pen, center: Point, radius: F64, color: Str, width: F64) {
+  circle(pen, center, radius)
+  stroke(pen, color, width)
+}
+
+// Strokes the path that the pen holds.
+pub fn stroke(pen: Pen, color: Str, width: F64) {
+  pen.stroke_style = color
+  pen.line_width = width
+  pen.stroke()
+}
+
+// Fills every other one of a disc's `2 * count` slices.
+pub fn stripes(pen: Pen, center: Point, radius: F64, count: Int, color: Str) {
+  slice = tau / F64(count)
+  pen.begin_path()
+  for i in 0..count {
+    pen.move_to(center.x, center.y)
+    pen.arc(center.x, center.y, radius, F64(i) * slice, (F64(i) + 0.5) * slice)
+  }
+
+  pen.fill_style = color
+  pen.fill()
+}
+
+pub fn polar(radius: F64, angle: F64) -> Point { Point { x: angle.cos(), y: angle.sin() } * radius }
+
+pub fn bearing(point: Point) -> F64 { point.y.atan2(point.x) }
+
+// Paints with the origin moved to `center` and the axes turned by `angle`.
+pub fn placed(pen: Pen, center: Point, angle: F64, paint: fn()) {
+  pen.save()
+  pen.translate(center.x, center.y)
+  pen.rotate(angle)
+  paint()
+  pen.restore()
+}
+
+pub fn faded(pen: Pen, opacity: F64, paint: fn()) {
+  pen.save()
+  pen.global_alpha = pen.global_alpha * opacity
+  paint()
+  pen.restore()
+}

@@ -1,0 +1,62 @@
+// Paints the things that ride on the rings: empty animals, poles and brass rings.
+import browser
+import math { pi }
+import ../rules/carousel { Fixture }
+import ../rules/round { Rival, Round, animal_reach, brass_reach, pole_reach }
+import ../rules/spot { Point }
+import ./brush { Pen, cream, disc, faded, gold, hoop, ink, red }
+import ./camera { Camera }
+import ./figures { Shape }
+
+const figure_scale = 17.0
+
+// Each has a halo that's as wide as its reach, so a line touches it just where it looks to.
+pub fn paint(pen: Pen, camera: Camera, round: Round) {
+  for rival in round.rivals { animal(pen, camera, rival) }
+  for fixture in round.poles { pole(pen, camera.fixture(fixture)) }
+  for fixture in round.brass { brass_ring(pen, camera.fixture(fixture)) }
+}
+
+fn animal(pen: Pen, camera: Camera, rival: Rival) {
+  center = camera.fixture(rival.mount)
+  disc(pen, center, F64(animal_reach), "rgb(26 15 36 / 0.6)")
+  hoop(pen, center, F64(animal_reach), rival.character.color, 55.0)
+  figure(pen, camera, rival.mount, figures.animal_of(rival.character))
+}
+
+// A figure has its feet toward the axle, and faces the way that its ring turns.
+pub fn figure(pen: Pen, camera: Camera, fixture: Fixture, shapes: [Shape]) {
+  center = camera.fixture(fixture)
+  facing = if camera.carousel.speed(fixture.ring) < 0 { -1.0 } else { 1.0 }
+  brush.placed(pen, center, brush.bearing(center) + pi / 2.0, () => {
+    pen.scale(facing * figure_scale, figure_scale)
+    pen.translate(2, 7)
+    for shape in shapes {
+      if shape.width > 0.0 {
+        pen.stroke_style = shape.color
+        pen.line_width = shape.width
+        pen.stroke(Path2D(shape.path))
+      } else {
+        pen.fill_style = shape.color
+        pen.fill(Path2D(shape.path))
+      }
+    }
+  })
+}
+
+fn pole(pen: Pen, center: Point) {
+  faded(pen, 0.35, () => disc(pen, center, F64(pole_reach), red))
+  disc(pen, center, 300.0, ink)
+  disc(pen, center, 255.0, cream)
+  brush.stripes(pen, center, 255.0, 4, red)
+  disc(pen, center, 100.0, red)
+}
+
+fn brass_ring(pen: Pen, center: Point) {
+  faded(pen, 0.22, () => disc(pen, center, F64(brass_reach), gold))
+  hoop(pen, center, 310.0, "#6b4308", 230.0)
+  hoop(pen, center, 310.0, gold, 150.0)
+  pen.begin_path()
+  pen.arc(center.x, center.y, 310.0, 1.1 * pi, 1.45 * pi)
+  brush.stroke(pen, cream, 70.0)
+}

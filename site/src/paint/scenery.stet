@@ -1,0 +1,93 @@
+// Paints the parts of the fairground that nobody can bump into or grab.
+import browser
+import math { tau }
+import ../rules/carousel { Fixture, Ring, organ_radius, ring_width }
+import ../rules/round { Round }
+import ../rules/spot { Point, Spot, full_turn }
+import ./brush { Pen, cream, disc, hoop, placed, polar, stripes }
+import ./camera { Camera, horizon }
+import ./figures
+import ./fixtures
+
+const axle = Point {}
+const trim = "#c9973f"
+
+data Deck { boards: Literal, stripe: Literal, horses: Literal, stalls: Int }
+
+table deck_of(ring: Ring) -> Deck {
+  :inner  => Deck { boards: "#3c2a6e", stripe: "#433077", horses: "#5c4899", stalls: 6 }
+  :middle => Deck { boards: "#12484f", stripe: "#154f57", horses: "#276b72", stalls: 10 }
+  :outer  => Deck { boards: "#5e1c38", stripe: "#66203e", horses: "#853556", stalls: 14 }
+}
+
+pub fn paint(pen: Pen, camera: Camera, round: Round) {
+  placed(pen, axle, camera.ground_angle(), () => boardwalk(pen))
+  for ring in reverse Ring.all {
+    placed(pen, axle, camera.ring_angle(ring), () => deck(pen, ring))
+    taken_horses(pen, camera, round, ring)
+  }
+
+  placed(pen, axle, camera.ground_angle(), () => organ(pen))
+}
+
+fn boardwalk(pen: Pen) {
+  edge = horizon - 150.0
+  disc(pen, axle, edge, "#2b1b30")
+  pen.begin_path()
+  for plank in -14..=14 {
+    y = F64(plank) * 700.0
+    half = (edge * edge - y * y).sqrt()
+    pen.move_to(-half, y)
+    pen.line_to(half, y)
+  }
+
+  brush.stroke(pen, "#1f1326", 60.0)
+  hoop(pen, axle, edge, "#4a3150", 90.0)
+}
+
+fn deck(pen: Pen, ring: Ring) {
+  colors = deck_of(ring)
+  edge = F64(ring.lane + ring_width / 2)
+  disc(pen, axle, edge + 170.0, "rgb(0 0 0 / 0.3)")
+  disc(pen, axle, edge, colors.boards)
+  stripes(pen, axle, edge, colors.stalls, colors.stripe)
+  lights(pen, edge, colors.stalls * 4)
+}
+
+fn lights(pen: Pen, radius: F64, count: Int) {
+  hoop(pen, axle, radius, trim, 55.0)
+  for i in 0..count {
+    bulb = polar(radius, tau * F64(i) / F64(count))
+    disc(pen, bulb, 140.0, "rgb(255 214 130 / 0.16)")
+    disc(pen, bulb, 58.0, "#ffe6a8")
+  }
+}
+
+// These fill the stalls that aren't near one of the round's empty animals.
+fn taken_horses(pen: Pen, camera: Camera, round: Round, ring: Ring) {
+  colors = deck_of(ring)
+  shapes = figures.taken_horse(colors.horses)
+  for stall in 0..colors.stalls {
+    home = Spot { radius: ring.lane, angle: stall * full_turn / colors.stalls }
+    if round.rivals.any(rival => rival.mount.home.distance_to(home) < 2100) { continue }
+    fixtures.figure(pen, camera, Fixture { ring, home }, shapes)
+  }
+}
+
+fn organ(pen: Pen) {
+  radius = F64(organ_radius)
+  disc(pen, axle, radius + 170.0, "rgb(0 0 0 / 0.3)")
+  disc(pen, axle, radius, "#ecd9b8")
+  stripes(pen, axle, radius, 8, "#b8324a")
+
+  shade = pen.create_radial_gradient(0, 0, 0, 0, 0, radius)
+  shade.add_color_stop(0.2, "rgb(26 15 36 / 0)")
+  shade.add_color_stop(1, "rgb(26 15 36 / 0.55)")
+  brush.circle(pen, axle, radius)
+  pen.fill_style = shade
+  pen.fill()
+
+  lights(pen, radius, 16)
+  disc(pen, axle, 300.0, trim)
+  disc(pen, Point { x: -70.0, y: -70.0 }, 110.0, cream)
+}
