@@ -30,3 +30,20 @@ pub fn color_at(tab: BrowserTab, canvas: Str, spot: Spot, turn: Int = 0) -> Text
 }
 
 pub const pole_red = "#ff3b4e"
+pub const line_cream = "#fff6e0"
+pub const players_hat = "#ffffff"
+
+pub fn point_at(tab: BrowserTab, spot: Spot) {
+  (x, y) = pixel(tab, "#above", spot)
+  tab.point_at(css("#above"), x, y)
+}
+
+// Drags the mouse through these spots.
+pub fn draw(tab: BrowserTab, spots: [Spot]) {
+  point_at(tab, spots[0])
+  tab.pointer_down()
+  for spot in spots[1..] { point_at(tab, spot) }
+  tab.pointer_up()
+}
+
+pub fn text_of(tab: BrowserTab, selector: Str) -> Text { tab.texts(css(selector)).join(" | ") }

@@ -65,3 +65,15 @@ pub fn faded(pen: Pen, opacity: F64, paint: fn()) {
   paint()
   pen.restore()
 }
+
+// The words have a dark edge, so that they can be read over anything.
+pub fn label(pen: Pen, center: Point, text: Str, color: Str, size: F64 = 520.0) {
+  pen.font = "700 {size}px system-ui, sans-serif"
+  pen.text_align = :center
+  pen.text_baseline = :middle
+  pen.stroke_style = ink
+  pen.line_width = size * 0.3
+  pen.stroke_text(text, center.x, center.y)
+  pen.fill_style = color
+  pen.fill_text(text, center.x, center.y)
+}

@@ -2,12 +2,15 @@
 import browser
 import ../rules/carousel { Viewpoint }
 import ../rules/round { Round }
+import ../rules/story { Story }
 import ./brush { Pen }
 import ./camera { Camera, horizon }
 import ./fixtures
+import ./lines
+import ./people
 import ./scenery
 
-pub data Scene { round: Round, time: F64 }
+pub data Scene { round: Round, story: Story, time: F64 }
 
 // `size` is the canvas's width and height, in its own pixels.
 pub fn paint(pen: Pen, size: F64, scene: Scene, viewpoint: Viewpoint) {
@@ -20,4 +23,6 @@ pub fn paint(pen: Pen, size: F64, scene: Scene, viewpoint: Viewpoint) {
   camera = Camera { carousel: scene.round.carousel, viewpoint, time: scene.time }
   scenery.paint(pen, camera, scene.round)
   fixtures.paint(pen, camera, scene.round)
+  lines.paint(pen, camera, scene.round, scene.story)
+  people.paint(pen, camera, scene.round, scene.story)
 }

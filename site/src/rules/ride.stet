@@ -43,11 +43,11 @@ pub fn Ride.trail(self, walker: Int) -> List<Spot> {
   @crowds.map(crowd => crowd.walkers[walker].spot)
 }
 
-// The ticks at which a pole hits the player.
-pub fn Ride.bumps(self) -> List<Tick> {
+// The ticks at which a pole hits a walker, who's the player unless another is named.
+pub fn Ride.bumps(self, walker: Int = 0) -> List<Tick> {
   var ticks = List<Tick>()
   for tick, crowd in @crowds {
-    if crowd.player().is_just_hit() { ticks.push(tick) }
+    if crowd.walkers[walker].is_just_hit() { ticks.push(tick) }
   }
 
   ticks

@@ -1,0 +1,59 @@
+import test_tabs { css }
+import ./helpers { color_at, draw, line_cream, open_fair, pixel, point_at, text_of }
+import ./rules/samples { at }
+
+with test_tabs
+
+// The player starts 9.3 m below the axle, and walks 3 m a second. Each target here is half a stride
+// past a whole number of them, so that a pixel either way makes no difference.
+
+test "a drag draws a line from the player, and says how long it takes" {
+  tab = open_fair()
+  expect color_at(tab, "#above", at(7500, 90)) != line_cream
+  draw(tab, [at(9300, 90), at(4750, 90)])
+  expect text_of(tab, "#line-time") == "1.50 s"
+  expect color_at(tab, "#above", at(7500, 90)) == line_cream
+
+  point_at(tab, at(3000, 20))
+  expect text_of(tab, "#line-time") == "1.50 s"
+}
+
+test "a click extends the line, and a press on it cuts it there" {
+  tab = open_fair()
+  draw(tab, [at(3250, 90)])
+  expect text_of(tab, "#line-time") == "2.00 s"
+  draw(tab, [at(6300, 90)])
+  expect text_of(tab, "#line-time") == "1.00 s"
+}
+
+test "dragging back along the line rubs it out" {
+  tab = open_fair()
+  draw(tab, [at(9300, 90), at(4750, 90), at(5700, 90)])
+  expect text_of(tab, "#line-time") == "1.20 s"
+}
+
+test "Undo takes back a stroke, or a Clear" {
+  tab = open_fair()
+  expect tab.is_disabled("Undo") and tab.is_disabled("Clear")
+  draw(tab, [at(6250, 90)])
+  draw(tab, [at(6300, 90), at(5000, 90), at(3250, 90)])
+  tab.click("Clear")
+  for time in ["0.00 s", "2.00 s", "1.00 s"] {
+    expect text_of(tab, "#line-time") == time
+    tab.click("Undo")
+  }
+
+  expect text_of(tab, "#line-time") == "0.00 s" and tab.is_disabled("Undo")
+}
+
+test "a second finger is ignored, and an interrupted touch leaves no mark" {
+  tab = open_fair()
+  (x, y) = pixel(tab, "#above", at(6250, 90))
+  tab.finger_down(css("#above"), x, y)
+  tab.finger_down(css("#above"), x + 90.0, y, finger: 2)
+  tab.finger_move(css("#above"), x + 120.0, y, finger: 2)
+  tab.finger_up(finger: 2)
+  expect text_of(tab, "#line-time") == "1.00 s"
+  tab.cancel_touch()
+  expect text_of(tab, "#line-time") == "0.00 s" and tab.is_disabled("Undo")
+}

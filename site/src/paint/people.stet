@@ -1,0 +1,58 @@
+// Paints the walkers, each as a hat on a pair of shoulders.
+import browser
+import math { pi, tau }
+import ../rules/round { Round }
+import ../rules/spot { Point }
+import ../rules/story { Story, Track }
+import ./brush { Pen, cream, disc, hoop, ink }
+import ./camera { Camera }
+
+const players_hat = "#ffffff"
+
+pub fn paint(pen: Pen, camera: Camera, round: Round, story: Story) {
+  for i, track in story.rivals {
+    character = round.rivals[i].character
+    person(pen, camera, track, character.title, character.color)
+  }
+
+  person(pen, camera, story.player, "You", players_hat)
+}
+
+fn person(pen: Pen, camera: Camera, track: Track, name: Str, color: Str) {
+  center = camera.follow(tick => track.at(tick))
+  brush.placed(pen, center, heading(camera, track), () => body(pen, color, swing(camera, track)))
+
+  // A name goes on the side that's toward the middle, where it can't be cut off.
+  side = if center.y < -6000.0 { 1.0 } else { -1.0 }
+  brush.label(pen, center + Point { y: side * 820.0 }, name, color)
+}
+
+// People face the way that they last moved over the ground, and at first they face the organ.
+fn heading(camera: Camera, track: Track) -> F64 {
+  for tick in reverse 0..=camera.tick() {
+    step = track.at(tick + 1).point() - track.at(tick).point()
+    if step.length() > 0.0 { return brush.bearing(step) + camera.ground_angle() }
+  }
+
+  brush.bearing(track.at(0).point()) + pi + camera.ground_angle()
+}
+
+// How far the left foot is ahead.
+fn swing(camera: Camera, track: Track) -> F64 {
+  tick = camera.tick()
+  is_walking = tick < track.walked and track.at(tick) != track.at(tick + 1)
+  if is_walking { 380.0 * (camera.time * 0.6).sin() } else { 0.0 }
+}
+
+fn body(pen: Pen, color: Str, stride: F64) {
+  disc(pen, Point { x: stride, y: -170.0 }, 140.0, cream)
+  disc(pen, Point { x: -stride, y: 170.0 }, 140.0, cream)
+  pen.begin_path()
+  pen.ellipse(0, 0, 250, 520, -stride / 1500.0, 0, tau)
+  brush.stroke(pen, ink, 120.0)
+  pen.fill_style = color
+  pen.fill()
+  disc(pen, Point {}, 385.0, ink)
+  disc(pen, Point {}, 330.0, color)
+  hoop(pen, Point {}, 200.0, "rgb(26 15 36 / 0.55)", 60.0)
+}

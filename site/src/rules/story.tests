@@ -1,0 +1,15 @@
+import ./samples { at, duel, on_outer, walk_in }
+
+expect in_seconds(45) == "1.50 s" and in_seconds(46) == "1.53 s"
+
+test "a plan follows the line, and doesn't say how it ends" {
+  round = Round { ..duel(60), poles: [on_outer(10)], brass: [on_outer(25)] }
+  plan = Story.of(round, Route(round.start)).with_plan(walk_in(60, 20))
+  expect plan.player.walked == 20 and plan.player.at(10) == at(8300, 60)
+  expect plan.player.bumps == [] and plan.grabs == [none]
+  expect plan.rivals[0].walked == 90
+
+  story = Story.of(round, walk_in(60, 20))
+  expect story.player.spots == plan.player.spots and story.player.walked == 20
+  expect story.player.bumps == [47] and story.grabs == [some(30)]
+}

@@ -1,0 +1,78 @@
+// The line that the player is drawing.
+import extra/undo
+import ../rules/carousel { Tick }
+import ../rules/route { Route }
+import ../rules/spot { Spot }
+import ./progress
+
+// A press this near the line takes hold of it.
+const grip = 500
+
+// A drag back along the last few steps, within this distance of them, rubs them out.
+const retrace_reach = 250
+const retrace_steps = 15
+
+// A stroke lasts from a press until its release, and is one step to undo.
+data Stroke { pointer: Int, before: Route, first_step: Tick }
+
+pub var route = Route(progress.round.start)
+var history = undo.History<Route>.new()
+var stroke: Stroke? = none
+
+pub live is_blank = @route.ticks() == 0
+pub live can_undo = @history.can_undo()
+
+// A press on the line cuts it there, and a press anywhere else extends it.
+pub fn press(pointer: Int, spot: Spot) {
+  if @stroke is some(stroke) and stroke.pointer != pointer { return }
+  finish_stroke()
+  before = copy @route
+  if @route.step_near(spot, grip) is some(step) {
+    if @route.tip().distance_to(spot) > grip { @route.cut_to(step) }
+  } else {
+    @route.head_for(spot, progress.round.music)
+  }
+
+  @stroke = Stroke { pointer, before, first_step: @route.ticks() }
+}
+
+pub fn drag(pointer: Int, spot: Spot) {
+  held = @stroke else return
+  if held.pointer != pointer { return }
+  recent = max(held.first_step, @route.ticks() - retrace_steps)
+  if @route.step_near(spot, retrace_reach, from: recent) is some(step) and step < @route.ticks() {
+    @route.cut_to(step)
+  } else {
+    @route.head_for(spot, progress.round.music)
+  }
+}
+
+pub fn release(pointer: Int) {
+  if @stroke?.pointer == pointer { finish_stroke() }
+}
+
+// A stroke that the browser interrupts leaves no mark.
+pub fn cancel(pointer: Int) {
+  if @stroke is some(stroke) and stroke.pointer == pointer {
+    @route = stroke.before
+    @stroke = none
+  }
+}
+
+pub fn finish_stroke() {
+  finished = @stroke.take() else return
+  if finished.before != @route { @history.record(finished.before) }
+}
+
+// Makes a change that's one step to undo.
+fn replace_with(changed: Route) {
+  finish_stroke()
+  @history.change(edit @route, it => it = copy changed)
+}
+
+pub fn clear() { replace_with(Route(progress.round.start)) }
+
+pub fn undo_last() {
+  finish_stroke()
+  @history.undo(edit @route)
+}

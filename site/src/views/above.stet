@@ -1,0 +1,44 @@
+// The view from above, on which the player draws.
+import icons { Icon }
+import ../paint/camera { horizon }
+import ../rules/spot { Point, Spot }
+import ../rules/story { in_seconds }
+import ../state/session
+import ../state/sketch
+import ./easel { Easel }
+
+fn spot_under(event: PointerEvent) -> Spot {
+  from_middle = Point { x: event.x / event.width - 0.5, y: event.y / event.height - 0.5 }
+  (from_middle * (2.0 * horizon)).spot()
+}
+
+pub view AboveView() {
+  <section class="view above">
+    <header>
+      <h2>"From above"</h2>
+      <p>"Your line takes " <b id="line-time">{in_seconds(sketch.route.ticks())}</b></p>
+    </header>
+    <Easel
+      id="above"
+      scene={session.scene}
+      viewpoint={:above}
+      aria-label="The carousel from above"
+      on.pointerdown={if event.button == 0 { sketch.press(event.id, spot_under(event)) }}
+      on.pointermove={sketch.drag(event.id, spot_under(event))}
+      on.pointerup={sketch.release(event.id)}
+      on.pointercancel={sketch.cancel(event.id)}
+    />
+    <Tools/>
+  </section>
+}
+
+view Tools() {
+  <footer>
+    <button class="ghost small" disabled={not sketch.can_undo} on.click={sketch.undo_last()}>
+      <Icon name={icons.undo_2}/>"Undo"
+    </button>
+    <button class="ghost small" disabled={sketch.is_blank} on.click={sketch.clear()}>
+      <Icon name={icons.eraser}/>"Clear"
+    </button>
+  </footer>
+}
