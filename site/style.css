@@ -2,5 +2,72 @@
 
 @palette { color: #ffc93c }
 
-canvas { display: block; width: 100%; max-width: 44rem; aspect-ratio: 1 }
+/* It's always night at the fair, whatever the device prefers. */
+:root, .dark {
+  color-scheme: dark;
+  --background: #170d21;
+  --foreground: #fff6e0;
+  --card: #251633;
+  --popover: #251633;
+  --muted: #33204a;
+  --accent: #33204a;
+  --secondary: #33204a;
+  --muted-foreground: #c2b0cf;
+  --border: #46305c;
+  --gold: #ffc93c;
+  --radius: 0.7rem;
+  --font-heading: "Iowan Old Style", Palatino, Georgia, "DejaVu Serif", serif;
+}
+
+body { min-height: 100dvh; background: radial-gradient(ellipse at 40% 45%, #2c1640, #130a1c 75%) fixed }
+
+.fair {
+  /* The pictures are as large as they can be without pushing the controls off the screen. */
+  --picture: max(20rem, 100dvh - 16rem);
+  display: grid;
+  grid-template:
+    "marquee  marquee  marquee" auto
+    "above    riding   booth" auto
+    "timeline timeline booth" 1fr
+    / minmax(0, var(--picture)) minmax(0, var(--picture)) 17rem;
+  gap: 0.5rem 1.25rem;
+  justify-content: center;
+  background: none;
+  padding: 0.75rem 1.25rem;
+}
+
+.marquee {
+  grid-area: marquee;
+  display: flex;
+  flex-wrap: wrap;
+  align-items: center;
+  gap: 0.25rem 1.75rem;
+  padding-bottom: 1.1rem;
+  background: radial-gradient(circle, #ffe6a8 1.5px, #ffc93c33 2.5px, transparent 5px) left bottom / 22px 10px round no-repeat;
+}
+
+h1, h2 { margin: 0; font-family: var(--font-heading) }
+h1 { margin-inline-end: auto; color: var(--gold); font-size: 1.75rem; letter-spacing: 0; text-shadow: 0 0 1.2rem #ff9d3c66 }
+h1 small { color: var(--foreground); font-size: 0.62em; font-style: italic; font-weight: 400 }
+
+.above { grid-area: above }
+.riding { grid-area: riding }
+
+.view > header, .view > footer { display: flex; align-items: center; gap: 0.5rem; height: 2.5rem }
+.view > header { justify-content: space-between }
+.view > header p { color: var(--muted-foreground) }
+.view > footer { justify-content: center }
+.view h2 { font-size: 1.05rem; white-space: nowrap }
+.view label { font-size: 0.85rem }
+.view [role=tablist] { margin: 0 }
+.view [role=tabpanel] { margin: 0; padding: 0 }
+
+b { color: var(--foreground); font-variant-numeric: tabular-nums }
+
+canvas { display: block; width: 100%; aspect-ratio: 1; user-select: none }
 #above { cursor: crosshair; touch-action: none }
+
+.swatch { display: inline-block; width: 0.8rem; height: 0.8rem; border: 3px solid; border-radius: 50% }
+.swatch.inner { color: #8a6fe0 }
+.swatch.middle { color: #35a3ad }
+.swatch.outer { color: #cf4f80 }

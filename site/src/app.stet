@@ -1,9 +1,11 @@
 // A game of musical chairs, in which the player draws a dash across a turning carousel.
 import ./views/above { AboveView }
+import ./views/riding { RidingView }
 
 view Page() {
   <main class="fair dark">
-    <h1>"Musical Chairs " <small>"on the Carousel"</small></h1>
+    <header class="marquee"><h1>"Musical Chairs " <small>"on the Carousel"</small></h1></header>
     <AboveView/>
+    <RidingView/>
   </main>
 }

@@ -66,6 +66,13 @@ pub fn faded(pen: Pen, opacity: F64, paint: fn()) {
   pen.restore()
 }
 
+pub fn dashed(pen: Pen, dash: F64, paint: fn()) {
+  pen.save()
+  pen.set_line_dash([dash, 230.0])
+  paint()
+  pen.restore()
+}
+
 // The words have a dark edge, so that they can be read over anything.
 pub fn label(pen: Pen, center: Point, text: Str, color: Str, size: F64 = 520.0) {
   pen.font = "700 {size}px system-ui, sans-serif"

@@ -4,7 +4,7 @@ import math { pi }
 import ../rules/carousel { Fixture }
 import ../rules/round { Rival, Round, animal_reach, brass_reach, pole_reach }
 import ../rules/spot { Point }
-import ./brush { Pen, cream, disc, faded, gold, hoop, ink, red }
+import ./brush { Pen, cream, dashed, disc, faded, gold, hoop, ink, red }
 import ./camera { Camera }
 import ./figures { Shape }
 
@@ -15,6 +15,23 @@ pub fn paint(pen: Pen, camera: Camera, round: Round) {
   for rival in round.rivals { animal(pen, camera, rival) }
   for fixture in round.poles { pole(pen, camera.fixture(fixture)) }
   for fixture in round.brass { brass_ring(pen, camera.fixture(fixture)) }
+}
+
+// An animal has no ghost once it's too late to beat its rival.
+pub fn paint_ghosts(pen: Pen, camera: Camera, round: Round) {
+  for rival in round.rivals {
+    if rival.route.ticks() < camera.tick() { continue }
+    center = camera.fixture(rival.mount)
+    disc(pen, center, F64(animal_reach), "rgb(26 15 36 / 0.45)")
+    faded(pen, 0.8, () => figure(pen, camera, rival.mount, figures.animal_of(rival.character)))
+    dashed(pen, 220.0, () => hoop(pen, center, F64(animal_reach), rival.character.color, 70.0))
+  }
+
+  for fixture in round.brass {
+    center = camera.fixture(fixture)
+    faded(pen, 0.9, () => hoop(pen, center, 310.0, gold, 150.0))
+    dashed(pen, 180.0, () => hoop(pen, center, F64(brass_reach), gold, 70.0))
+  }
 }
 
 fn animal(pen: Pen, camera: Camera, rival: Rival) {

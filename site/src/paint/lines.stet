@@ -2,18 +2,9 @@
 // into loops when the camera rides a ring.
 import browser
 import ../rules/carousel { Tick, ticks_per_second }
-import ../rules/round { Round }
-import ../rules/story { Story, Track }
-import ./brush { Pen, cream, disc, hoop, ink, stroke }
+import ../rules/story { Track }
+import ./brush { Pen, cream, dashed, disc, hoop, ink, stroke }
 import ./camera { Camera }
-
-pub fn paint(pen: Pen, camera: Camera, round: Round, story: Story) {
-  for i, track in story.rivals {
-    rival_line(pen, camera, track, round.rivals[i].character.color)
-  }
-
-  if story.player.walked > 0 { player_line(pen, camera, story.player) }
-}
 
 fn trace(pen: Pen, camera: Camera, track: Track, from: Tick, to: Tick) {
   pen.begin_path()
@@ -23,21 +14,24 @@ fn trace(pen: Pen, camera: Camera, track: Track, from: Tick, to: Tick) {
   }
 }
 
-fn dotted(pen: Pen, color: Str, width: F64) {
-  pen.set_line_dash([1.0, width * 2.2])
-  stroke(pen, color, width)
-  pen.set_line_dash(List<F64>())
-}
-
-fn rival_line(pen: Pen, camera: Camera, track: Track, color: Str) {
+pub fn rival(pen: Pen, camera: Camera, track: Track, color: Str) {
   trace(pen, camera, track, 0, track.walked)
-  dotted(pen, color, 105.0)
+  dashed(pen, 1.0, () => stroke(pen, color, 105.0))
   end = camera.see(track.at(track.walked), track.walked)
   disc(pen, end, 170.0, ink)
   hoop(pen, end, 170.0, color, 80.0)
 }
 
-fn player_line(pen: Pen, camera: Camera, track: Track) {
+// To a rider, someone who waits at the tip of their line drifts on round the ring.
+pub fn waiting(pen: Pen, camera: Camera, track: Track) {
+  if track.walked == 0 { return }
+  until = track.seat?.since else (track.spots.size - 1)
+  trace(pen, camera, track, track.walked, min(until, track.walked + 2 * ticks_per_second))
+  dashed(pen, 200.0, () => stroke(pen, cream, 70.0))
+}
+
+pub fn player(pen: Pen, camera: Camera, track: Track) {
+  if track.walked == 0 { return }
   trace(pen, camera, track, 0, track.walked)
   stroke(pen, ink, 240.0)
   stroke(pen, cream, 140.0)

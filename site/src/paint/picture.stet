@@ -1,6 +1,6 @@
 // Paints one view of the fairground. Both views are given the same Scene.
 import browser
-import ../rules/carousel { Viewpoint }
+import ../rules/carousel { Ring, Viewpoint }
 import ../rules/round { Round }
 import ../rules/story { Story }
 import ./brush { Pen }
@@ -22,7 +22,48 @@ pub fn paint(pen: Pen, size: F64, scene: Scene, viewpoint: Viewpoint) {
 
   camera = Camera { carousel: scene.round.carousel, viewpoint, time: scene.time }
   scenery.paint(pen, camera, scene.round)
-  fixtures.paint(pen, camera, scene.round)
-  lines.paint(pen, camera, scene.round, scene.story)
+  match viewpoint {
+    :above => plans_from_above(pen, camera, scene)
+    :riding(ring) => plans_from_ring(pen, camera, scene, ring)
+  }
+
   people.paint(pen, camera, scene.round, scene.story)
+}
+
+// In the still picture, ghosts show where things will be when the player reaches the line's tip.
+fn plans_from_above(pen: Pen, camera: Camera, scene: Scene) {
+  arrival = scene.story.player.walked
+  has_ghosts = scene.time == 0.0 and arrival > 0
+  brush.faded(
+    pen,
+    if has_ghosts { 0.4 } else { 1.0 },
+    () => fixtures.paint(pen, camera, scene.round),
+  )
+  if has_ghosts {
+    fixtures.paint_ghosts(pen, Camera { ..camera, time: F64(arrival) }, scene.round)
+  }
+
+  for i, rival in scene.round.rivals {
+    lines.rival(pen, camera, scene.story.rivals[i], rival.character.color)
+  }
+
+  lines.player(pen, camera, scene.story.player)
+}
+
+// Only the chosen ring stands still, so a bent line says nothing about what it crosses on the
+// others. They're dimmed, and so are the lines that cross them or are bound for them.
+fn plans_from_ring(pen: Pen, camera: Camera, scene: Scene, ring: Ring) {
+  fixtures.paint(pen, camera, scene.round)
+  scenery.dim_all_but(pen, ring)
+  for i, rival in scene.round.rivals {
+    brush.faded(pen, if rival.mount.ring == ring { 1.0 } else { 0.3 }, () => {
+      lines.rival(pen, camera, scene.story.rivals[i], rival.character.color)
+    })
+  }
+
+  brush.faded(pen, 0.55, () => lines.player(pen, camera, scene.story.player))
+  scenery.only_on(pen, ring, () => {
+    lines.waiting(pen, camera, scene.story.player)
+    lines.player(pen, camera, scene.story.player)
+  })
 }

@@ -10,6 +10,7 @@ import ./figures
 import ./fixtures
 
 const axle = Point {}
+const fence = horizon - 150.0
 const trim = "#c9973f"
 
 data Deck { boards: Literal, stripe: Literal, horses: Literal, stalls: Int }
@@ -30,19 +31,36 @@ pub fn paint(pen: Pen, camera: Camera, round: Round) {
   placed(pen, axle, camera.ground_angle(), () => organ(pen))
 }
 
+pub fn dim_all_but(pen: Pen, ring: Ring) {
+  shadow = "rgb(20 11 29 / 0.7)"
+  half = F64(ring_width / 2) + 90.0
+  outside = F64(ring.lane) + half
+  disc(pen, axle, F64(ring.lane) - half, shadow)
+  hoop(pen, axle, (outside + fence) / 2.0, shadow, fence - outside)
+}
+
+// Keeps what's painted to the boards of one ring.
+pub fn only_on(pen: Pen, ring: Ring, paint_ring: fn()) {
+  pen.save()
+  brush.circle(pen, axle, F64(ring.lane + ring_width / 2))
+  pen.arc(0, 0, ring.lane - ring_width / 2, 0, tau)
+  pen.clip(:evenodd)
+  paint_ring()
+  pen.restore()
+}
+
 fn boardwalk(pen: Pen) {
-  edge = horizon - 150.0
-  disc(pen, axle, edge, "#2b1b30")
+  disc(pen, axle, fence, "#2b1b30")
   pen.begin_path()
   for plank in -14..=14 {
     y = F64(plank) * 700.0
-    half = (edge * edge - y * y).sqrt()
+    half = (fence * fence - y * y).sqrt()
     pen.move_to(-half, y)
     pen.line_to(half, y)
   }
 
   brush.stroke(pen, "#1f1326", 60.0)
-  hoop(pen, axle, edge, "#4a3150", 90.0)
+  hoop(pen, axle, fence, "#4a3150", 90.0)
 }
 
 fn deck(pen: Pen, ring: Ring) {

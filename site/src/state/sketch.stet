@@ -3,6 +3,7 @@ import extra/undo
 import ../rules/carousel { Tick }
 import ../rules/route { Route }
 import ../rules/spot { Spot }
+import ./lookout
 import ./progress
 
 // A press this near the line takes hold of it.
@@ -34,6 +35,7 @@ pub fn press(pointer: Int, spot: Spot) {
   }
 
   @stroke = Stroke { pointer, before, first_step: @route.ticks() }
+  lookout.follow(@route.tip())
 }
 
 pub fn drag(pointer: Int, spot: Spot) {
@@ -45,6 +47,8 @@ pub fn drag(pointer: Int, spot: Spot) {
   } else {
     @route.head_for(spot, progress.round.music)
   }
+
+  lookout.follow(@route.tip())
 }
 
 pub fn release(pointer: Int) {
@@ -68,6 +72,7 @@ pub fn finish_stroke() {
 fn replace_with(changed: Route) {
   finish_stroke()
   @history.change(edit @route, it => it = copy changed)
+  lookout.follow(@route.tip())
 }
 
 pub fn clear() { replace_with(Route(progress.round.start)) }
@@ -75,4 +80,5 @@ pub fn clear() { replace_with(Route(progress.round.start)) }
 pub fn undo_last() {
   finish_stroke()
   @history.undo(edit @route)
+  lookout.follow(@route.tip())
 }
