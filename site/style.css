@@ -71,3 +71,9 @@ canvas { display: block; width: 100%; aspect-ratio: 1; user-select: none }
 .swatch.inner { color: #8a6fe0 }
 .swatch.middle { color: #35a3ad }
 .swatch.outer { color: #cf4f80 }
+
+.booth { grid-area: booth; display: flex; flex-direction: column; gap: 0.7rem; padding-top: 0.4rem }
+.barker { display: grid; gap: 0.4rem; align-content: start; min-height: 8.2rem; padding: 0.85rem 1rem; border: 1px solid var(--border); border-radius: var(--radius); background: var(--card) }
+.barker h2 { color: var(--gold); font-size: 1.05rem }
+.barker p { color: var(--muted-foreground); font-size: 0.9rem; line-height: 1.4 }
+.go { min-height: 2.9rem; font-size: 1.05rem; font-weight: 700 }

@@ -3,12 +3,13 @@
 import test_tabs { BrowserTab, css, open_tab, wait }
 import ./rules/cast { Character }
 import ./rules/deal { Deal, deal }
+import ./rules/route { Route }
 import ./rules/spot { Spot }
 
 pub fn open_fair() -> BrowserTab {
   tab = open_tab("/?carousel=7")
-  tab.set_frame_rate(10)
-  wait(200ms)
+  tab.set_frame_rate(4)
+  wait(500ms)
   tab
 }
 
@@ -47,3 +48,15 @@ pub fn draw(tab: BrowserTab, spots: [Spot]) {
 }
 
 pub fn text_of(tab: BrowserTab, selector: Str) -> Text { tab.texts(css(selector)).join(" | ") }
+
+// Follows a route closely enough to get the same result.
+pub fn trace(tab: BrowserTab, route: Route) {
+  var spots = List<Spot>()
+  for step in 0..route.ticks() by 6 { spots.push(route.after(step)) }
+  draw(tab, spots + [route.tip()])
+}
+
+pub fn play_music(tab: BrowserTab) {
+  tab.click("Start the music")
+  wait(8s)
+}

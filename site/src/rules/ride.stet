@@ -38,6 +38,18 @@ pub fn Ride.last(self) -> read Crowd { @crowds[@crowds.size - 1] }
 
 pub fn Ride.player_seat(self) -> Seat? { @last().player().seat }
 
+pub fn Ride.first_arrival(self, round: Round) -> Seat? {
+  for tick, crowd in @crowds {
+    for animal, rival in round.rivals {
+      if crowd.player().has_arrived(rival.mount, round, tick) {
+        return Seat { animal, since: tick }
+      }
+    }
+  }
+
+  none
+}
+
 // Where a walker is at each tick.
 pub fn Ride.trail(self, walker: Int) -> List<Spot> {
   @crowds.map(crowd => crowd.walkers[walker].spot)

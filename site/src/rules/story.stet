@@ -17,7 +17,15 @@ pub data Track {
 
 pub fn Track.at(self, tick: Tick) -> Spot { @spots[min(tick, @spots.size - 1)] }
 
-pub data Story { player: Track, rivals: List<Track>, grabs: List<Tick?> }
+pub data Story {
+  player: Track,
+  rivals: List<Track>,
+  grabs: List<Tick?>,
+  // The first animal that the player arrives at, even if it's taken.
+  first_arrival: Seat?,
+}
+
+pub fn Story.brass_count(self) -> Size { @grabs.count(grab => grab is not none) }
 
 pub fn Story.of(round: Round, route: Route) -> Story {
   ride = Ride(round, route)
@@ -25,6 +33,7 @@ pub fn Story.of(round: Round, route: Route) -> Story {
     player: track_of(ride, 0),
     rivals: List.filled_by(round.rivals.size, i => track_of(ride, i + 1)),
     grabs: ride.grabs(round),
+    first_arrival: ride.first_arrival(round),
   }
 }
 

@@ -4,6 +4,7 @@ import ../rules/carousel { Tick }
 import ../rules/route { Route }
 import ../rules/spot { Spot }
 import ./lookout
+import ./playback
 import ./progress
 
 // A press this near the line takes hold of it.
@@ -21,10 +22,12 @@ var history = undo.History<Route>.new()
 var stroke: Stroke? = none
 
 pub live is_blank = @route.ticks() == 0
-pub live can_undo = @history.can_undo()
+pub live can_draw = playback.phase == :planning
+pub live can_undo = @can_draw and @history.can_undo()
 
 // A press on the line cuts it there, and a press anywhere else extends it.
 pub fn press(pointer: Int, spot: Spot) {
+  if not @can_draw { return }
   if @stroke is some(stroke) and stroke.pointer != pointer { return }
   finish_stroke()
   before = copy @route
@@ -35,7 +38,7 @@ pub fn press(pointer: Int, spot: Spot) {
   }
 
   @stroke = Stroke { pointer, before, first_step: @route.ticks() }
-  lookout.follow(@route.tip())
+  show_tip()
 }
 
 pub fn drag(pointer: Int, spot: Spot) {
@@ -48,7 +51,7 @@ pub fn drag(pointer: Int, spot: Spot) {
     @route.head_for(spot, progress.round.music)
   }
 
-  lookout.follow(@route.tip())
+  show_tip()
 }
 
 pub fn release(pointer: Int) {
@@ -70,15 +73,23 @@ pub fn finish_stroke() {
 
 // Makes a change that's one step to undo.
 fn replace_with(changed: Route) {
+  if not @can_draw { return }
   finish_stroke()
   @history.change(edit @route, it => it = copy changed)
-  lookout.follow(@route.tip())
+  show_tip()
 }
 
 pub fn clear() { replace_with(Route(progress.round.start)) }
 
 pub fn undo_last() {
+  if not @can_draw { return }
   finish_stroke()
   @history.undo(edit @route)
+  show_tip()
+}
+
+// Drawing is always done on the still picture.
+fn show_tip() {
+  playback.show(0)
   lookout.follow(@route.tip())
 }

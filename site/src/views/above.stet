@@ -37,7 +37,11 @@ view Tools() {
     <button class="ghost small" disabled={not sketch.can_undo} on.click={sketch.undo_last()}>
       <Icon name={icons.undo_2}/>"Undo"
     </button>
-    <button class="ghost small" disabled={sketch.is_blank} on.click={sketch.clear()}>
+    <button
+      class="ghost small"
+      disabled={sketch.is_blank or not sketch.can_draw}
+      on.click={sketch.clear()}
+    >
       <Icon name={icons.eraser}/>"Clear"
     </button>
   </footer>
