@@ -77,3 +77,13 @@ canvas { display: block; width: 100%; aspect-ratio: 1; user-select: none }
 .barker h2 { color: var(--gold); font-size: 1.05rem }
 .barker p { color: var(--muted-foreground); font-size: 0.9rem; line-height: 1.4 }
 .go { min-height: 2.9rem; font-size: 1.05rem; font-weight: 700 }
+
+.marquee dl { display: flex; gap: 1.75rem; margin: 0 }
+.marquee dt { color: var(--muted-foreground); font-size: 0.68rem; letter-spacing: 0.1em; text-transform: uppercase }
+.marquee dd { margin: 0; font-size: 1.1rem; font-weight: 700; font-variant-numeric: tabular-nums; line-height: 1.2 }
+.tickets { display: flex; gap: 0.2rem; color: var(--gold) }
+.tickets .spent { opacity: 0.22 }
+
+.receipt { margin: 0.2rem 0 0; padding: 0; font-size: 0.85rem; list-style: none }
+.receipt li { display: flex; justify-content: space-between; margin: 0; color: var(--muted-foreground) }
+.receipt li:last-child { margin-top: 0.2rem; padding-top: 0.2rem; border-top: 1px dashed var(--border) }

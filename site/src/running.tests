@@ -34,7 +34,7 @@ test "the perfect dash can be drawn by hand" {
   trace(tab, first_deal().perfect_dash)
   play_music(tab)
   expect tab.is_visible("You have a seat!")
-  expect text_of(tab, "#tally") == "You grab 3 of 3 brass rings and hit 0 poles."
+  expect text_of(tab, ".receipt span") == "A seat | 3 brass rings"
   expect text_of(tab, "#clock") == text_of(tab, "#music")
 }
 

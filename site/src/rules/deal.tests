@@ -1,3 +1,5 @@
+import ./spot { Angle }
+
 // Any of the rivals may be the ones who are left.
 fn survivors(seed: Int, level: Level) -> List<Character> {
   var rng = random.new(seed)
@@ -25,4 +27,22 @@ test "every round has a perfect dash, and can't be won by standing still" (
 test "a seed always deals the same round, and another seed deals another" {
   expect deal(7, 0, Character.all) == deal(7, 0, Character.all)
   expect deal(7, 0, Character.all) != deal(8, 0, Character.all)
+}
+
+test "whatever the player draws, every animal ends up with exactly one rider" (
+  seed: u32,
+  level: Level,
+  corners: List<(Ring, Angle)>,
+) {
+  set_time_limit(120s)
+  round = deal(seed, level, survivors(seed, level)).round
+  var route = Route(round.start)
+  for (ring, angle) in corners[..min(corners.size, 2)] {
+    route.head_for(Spot { radius: ring.lane, angle }.turned(round.start.angle), round.music)
+  }
+
+  ride = Ride(round, route)
+  for animal in 0..round.rivals.size {
+    expect ride.last().walkers.count(walker => walker.rides(animal)) == 1
+  }
 }

@@ -27,6 +27,18 @@ pub data Story {
 
 pub fn Story.brass_count(self) -> Size { @grabs.count(grab => grab is not none) }
 
+// The name of whoever gets an animal, and the tick at which they do.
+pub fn Story.rider_of(self, animal: Int, round: Round) -> (Text, Tick)? {
+  if @player.seat is some(seat) and seat.animal == animal { return ("You", seat.since) }
+  for i, track in @rivals {
+    if track.seat is some(seat) and seat.animal == animal {
+      return (round.rivals[i].character.title, seat.since)
+    }
+  }
+
+  none
+}
+
 pub fn Story.of(round: Round, route: Route) -> Story {
   ride = Ride(round, route)
   Story {

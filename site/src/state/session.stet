@@ -9,7 +9,7 @@ import ./sketch
 // What the rivals do if the player stays out of their way.
 live undisturbed = Story.of(progress.round, Route(progress.round.start))
 
-live is_revealed = playback.phase != :planning
+pub live is_revealed = playback.phase != :planning
 
 pub live story = if @is_revealed {
   Story.of(progress.round, sketch.route)
@@ -20,13 +20,31 @@ pub live story = if @is_revealed {
 pub live scene = Scene { round: progress.round, story: @story, time: playback.time }
 
 // One button leads through the whole game. These are its label, and whether it can be pressed.
-pub live next_step = if playback.phase == :finished { "Try again" } else { "Start the music" }
+pub live next_step = match progress.current.stage {
+  :open => "Start the music"
+  _ if progress.current.is_over() => "Play again"
+  :won => "Next round"
+  :lost => "Try again"
+}
+
 pub live can_go_on = playback.phase != :running and not sketch.is_blank
 
-pub fn go_on() {
+pub action go_on() {
+  skip if running
+
   if not @can_go_on { return }
   sketch.finish_stroke()
-  if playback.phase == :planning { playback.start() } else { playback.plan() }
+  if playback.phase == :planning { playback.start() } else { leave_round() }
+
+  // Without this pause, a double click on "Try again" would run the losing line a second time.
+  await sleep(500ms)
+}
+
+fn leave_round() {
+  is_same_round = progress.current.stage == :lost and not progress.current.is_over()
+  progress.go_on()
+  playback.plan()
+  if not is_same_round { sketch.start_over() }
 }
 
 task run_music {
@@ -38,6 +56,7 @@ task run_music {
 
     // A hidden tab gets no frames, so a long gap counts as a short one.
     playback.advance(min(now - last_frame, 250.0) / 1000.0, progress.round.music)
+    if playback.phase == :finished { progress.settle(@story) }
     last_frame = now
   }
 }

@@ -81,6 +81,13 @@ fn replace_with(changed: Route) {
 
 pub fn clear() { replace_with(Route(progress.round.start)) }
 
+// Begins a new round's line.
+pub fn start_over() {
+  @route = Route(progress.round.start)
+  @stroke = none
+  @history.clear()
+}
+
 pub fn undo_last() {
   if not @can_draw { return }
   finish_stroke()

@@ -1,10 +1,12 @@
 // The panel that says what to do next, and what came of it.
 import icons { Icon }
 import ../rules/commentary
+import ../rules/score { Score }
 import ../state/playback
 import ../state/progress
 import ../state/session
 import ../state/sketch
+import ./seats { Seats }
 
 pub view Booth() {
   <aside class="booth">
@@ -19,6 +21,7 @@ pub view Booth() {
       <Icon name={icons.music}/>
       {session.next_step}
     </button>
+    <Seats/>
   </aside>
 }
 
@@ -39,9 +42,24 @@ view Advice() {
 }
 
 view Verdict() {
-  <h2>
-    if session.story.player.seat is none { "Left standing" } else { "You have a seat!" }
-  </h2>
-  <p id="ending">{commentary.ending(progress.round, session.story)}</p>
-  <p id="tally">{commentary.tally(session.story)}</p>
+  ending = commentary.ending(progress.round, session.story)
+
+  if progress.current.stage == :won and progress.current.wins.last() is some(win) {
+    <h2>"You have a seat!"</h2>
+    <p id="ending">"{ending} {win.left_standing.title} is out."</p>
+    <Receipt score={win.score}/>
+  } else {
+    <h2>"Left standing"</h2>
+    <p id="ending">"{ending} That costs a ticket."</p>
+    <p id="tally">{commentary.tally(session.story)}</p>
+  }
+}
+
+view Receipt(score: Score) {
+  <ul class="receipt">
+    for item in score.items() key item.label {
+      <li><span>{item.label}</span><b>"{item.points}"</b></li>
+    }
+    <li><b>"This round"</b><b>"{score.points()}"</b></li>
+  </ul>
 }

@@ -1,0 +1,46 @@
+import test_tabs { css }
+import ./helpers { draw, first_deal, open_fair, play_music, text_of, trace }
+import ./rules/samples { at }
+
+with test_tabs
+
+test "a win is scored, and the next round has a seat fewer and a fresh line" {
+  tab = open_fair()
+  expect text_of(tab, "#round") == "1 of 5" and text_of(tab, "#score") == "0"
+  expect tab.texts(css(".seats li")) == first_deal().round.rivals.map(rival => {
+    seconds = (F64(rival.route.spots.size - 1) / 30.0).to_fixed(2)
+    "{rival.character.animal.title} {rival.character.title} due at {seconds} s"
+  })
+
+  trace(tab, first_deal().perfect_dash)
+  play_music(tab)
+  expect text_of(tab, ".receipt li") == "A seat 100 | 3 brass rings 300 | This round 400"
+  expect text_of(tab, "#score") == "400"
+  expect tab.count(css(".seats li"), showing: "You sat") == 1
+
+  tab.double_click("Next round")
+  expect text_of(tab, "#round") == "2 of 5" and tab.count(css(".seats li")) == 4
+  expect text_of(tab, "#line-time") == "0.00 s" and tab.is_disabled("Undo")
+}
+
+test "a loss costs a ticket, and keeps the line so that it can be mended" {
+  tab = open_fair()
+  draw(tab, [at(8650, 90)])
+  play_music(tab)
+  expect tab.is_visible("Left standing") and tab.name_of(css(".tickets")) == "2 left"
+
+  // Looking back over the round doesn't count it again.
+  tab.type("Time", "10")
+  tab.type("Time", "{first_deal().round.music}")
+  tab.click("Try again")
+  expect text_of(tab, "#round") == "1 of 5" and tab.name_of(css(".tickets")) == "2 left"
+  expect text_of(tab, "#line-time") == "0.20 s"
+}
+
+test "a double click on Try again doesn't spend another ticket" {
+  tab = open_fair()
+  draw(tab, [at(8650, 90)])
+  play_music(tab)
+  tab.double_click("Try again")
+  expect tab.is_enabled("Clear")
+}

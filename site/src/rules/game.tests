@@ -1,0 +1,44 @@
+import ./route { Route }
+import ./samples { duel, walk_in }
+
+fn play_perfectly(edit game: Game) {
+  game.settle(Story.of(game.deal.round, game.deal.perfect_dash))
+}
+
+fn stand_still(edit game: Game) {
+  game.settle(Story.of(game.deal.round, Route(game.deal.round.start)))
+}
+
+test "there's one seat fewer each round, until the player has beaten everyone" {
+  var game = Game(each(1..=10))
+  for round in 1..=5 {
+    expect game.round_number() == round and game.deal.round.rivals.size == 6 - round
+    expect not game.is_over()
+    play_perfectly(edit game)
+    expect game.round_number() == round
+    expect not game.rivals.has(game.wins[round - 1].left_standing)
+    game.go_on()
+  }
+
+  expect game.is_over() and game.points() == 2000 and game.tickets == 3
+}
+
+test "a loss costs a ticket and repeats the round, and the third ends the game" {
+  var game = Game(7)
+  for tickets in [2, 1, 0] {
+    expect not game.is_over()
+    stand_still(edit game)
+    game.go_on()
+    expect game.tickets == tickets and game.deal == Game(7).deal
+  }
+
+  expect game.is_over() and game.points() == 0
+}
+
+test "a photo finish is a lead of up to a fifth of a second" {
+  (arrival, points) = each((83, 100), (84, 150), (90, 150))
+  var game = Game(7)
+  game.deal.round = duel(88)
+  game.settle(Story.of(duel(88), walk_in(88, arrival)))
+  expect game.points() == points
+}

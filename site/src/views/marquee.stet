@@ -1,0 +1,23 @@
+// The page's title, and how the game stands.
+import icons { Icon }
+import ../rules/game { rounds, tickets_per_game }
+import ../state/progress
+
+pub view Marquee() {
+  <header class="marquee">
+    <h1>"Musical Chairs " <small>"on the Carousel"</small></h1>
+    <dl>
+      <div><dt>"Round"</dt><dd id="round">"{progress.current.round_number()} of {rounds}"</dd></div>
+      <div><dt>"Tickets"</dt><dd><Tickets left={progress.current.tickets}/></dd></div>
+      <div><dt>"Score"</dt><dd id="score">{progress.current.points().with_commas()}</dd></div>
+    </dl>
+  </header>
+}
+
+view Tickets(left: Int) {
+  <span class="tickets" role="img" aria-label="{left} left">
+    for ticket in 0..tickets_per_game {
+      <span class.spent={ticket >= left}><Icon name={icons.ticket}/></span>
+    }
+  </span>
+}
