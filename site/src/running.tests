@@ -3,8 +3,11 @@ import ./helpers {
   color_at, draw, first_deal, open_fair, play_music, players_hat, pole_red, text_of, trace,
 }
 import ./rules/samples { at }
+import ./rules/spot { Spot }
 
 with test_tabs
+
+const brass_gold = "#ffc93c"
 
 test "the slider shows the same moment in both views" {
   tab = open_fair()
@@ -16,6 +19,9 @@ test "the slider shows the same moment in both views" {
   expect color_at(tab, "#above", at(5100, 90)) == players_hat
   expect color_at(tab, "#riding", at(5100, 90), turn: -round.carousel.middle * 42) == players_hat
 
+  // The player is painted over the poles, so move them out of the way.
+  tab.click("Clear")
+  tab.type("Time", "42")
   pole = round.poles.first_where(it => it.ring == :middle) else panic("every ring has a pole")
   expect color_at(tab, "#above", pole.home, turn: round.carousel.middle * 42) == pole_red
   expect color_at(tab, "#riding", pole.home) == pole_red
@@ -36,6 +42,18 @@ test "the perfect dash can be drawn by hand" {
   expect tab.is_visible("You have a seat!")
   expect text_of(tab, ".receipt span") == "A seat | 3 brass rings"
   expect text_of(tab, "#clock") == text_of(tab, "#music")
+}
+
+test "a brass ring is there until it's grabbed" {
+  tab = open_fair()
+  brass = first_deal().round.brass[0]
+  turn = first_deal().round.carousel.speed(brass.ring)
+  rim = Spot { ..brass.home, radius: brass.home.radius - 310 }
+  trace(tab, first_deal().perfect_dash)
+  play_music(tab)
+  expect color_at(tab, "#above", rim, turn: turn * first_deal().round.music) != brass_gold
+  tab.type("Time", "15")
+  expect color_at(tab, "#above", rim, turn: turn * 15) == brass_gold
 }
 
 test "the line can't be changed while the music plays, which waits for a hidden tab" {

@@ -17,8 +17,8 @@ const wing: Literal =
 
 const antlers: Literal = "M25-36L19-46L7-52M19-46L21-54M14-48L6-45M28-36L33-46L31-54M33-46L41-51"
 const bands: Literal = "M-27-8L-29 4M-21-11L-22 9M8-10L9 10M15-16L17 8M18-24L25-8M22-30L26-21"
-const rider: Literal = "M-7-31V-15L2-8L0 4M-7-27L8-21"
-const riders_head: Literal = "M-6-41h.1"
+const riders_body: Literal = "M-7-31V-15L2-8L0 4M-7-27L8-21"
+const riders_head: Literal = "M-6-43h.1"
 
 table coat(animal: Animal) -> Literal {
   :unicorn => "#fff6f8"
@@ -52,11 +52,18 @@ pub fn animal_of(character: Character) -> List<Shape> {
 
 // The silhouette of a horse that already has a rider, and so plays no part.
 pub fn taken_horse(color: Literal) -> List<Shape> {
-  [
+  horse: List<Shape> = [
     Shape { path: tail, color },
     Shape { path: legs, color, width: 5.5 },
     Shape { path: body, color },
-    Shape { path: rider, color, width: 7.0 },
-    Shape { path: riders_head, color, width: 12.0 },
+  ]
+
+  horse + rider(color)
+}
+
+pub fn rider(color: Literal, bulk: F64 = 0.0) -> List<Shape> {
+  [
+    Shape { path: riders_body, color, width: 7.0 + bulk },
+    Shape { path: riders_head, color, width: 12.0 + bulk },
   ]
 }

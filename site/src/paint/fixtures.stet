@@ -4,6 +4,7 @@ import math { pi }
 import ../rules/carousel { Fixture }
 import ../rules/round { Rival, Round, animal_reach, brass_reach, pole_reach }
 import ../rules/spot { Point }
+import ../rules/story { Story }
 import ./brush { Pen, cream, dashed, disc, faded, gold, hoop, ink, red }
 import ./camera { Camera }
 import ./figures { Shape }
@@ -11,10 +12,13 @@ import ./figures { Shape }
 const figure_scale = 17.0
 
 // Each has a halo that's as wide as its reach, so a line touches it just where it looks to.
-pub fn paint(pen: Pen, camera: Camera, round: Round) {
+pub fn paint(pen: Pen, camera: Camera, round: Round, story: Story) {
   for rival in round.rivals { animal(pen, camera, rival) }
   for fixture in round.poles { pole(pen, camera.fixture(fixture)) }
-  for fixture in round.brass { brass_ring(pen, camera.fixture(fixture)) }
+  for i, fixture in round.brass {
+    is_gone = story.grabs[i] is some(tick) and tick <= camera.tick()
+    if not is_gone { brass_ring(pen, camera.fixture(fixture)) }
+  }
 }
 
 // An animal has no ghost once it's too late to beat its rival.

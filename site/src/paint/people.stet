@@ -1,4 +1,4 @@
-// Paints the walkers, each as a hat on a pair of shoulders.
+// Paints the walkers, each as a hat on a pair of shoulders until they climb into a saddle.
 import browser
 import math { pi, tau }
 import ../rules/round { Round }
@@ -6,25 +6,36 @@ import ../rules/spot { Point }
 import ../rules/story { Story, Track }
 import ./brush { Pen, cream, disc, hoop, ink }
 import ./camera { Camera }
+import ./figures
+import ./fixtures
 
-const players_hat = "#ffffff"
+const players_hat: Literal = "#ffffff"
 
 pub fn paint(pen: Pen, camera: Camera, round: Round, story: Story) {
   for i, track in story.rivals {
     character = round.rivals[i].character
-    person(pen, camera, track, character.title, character.color)
+    person(pen, camera, round, track, character.title, character.color)
   }
 
-  person(pen, camera, story.player, "You", players_hat)
+  person(pen, camera, round, story.player, "You", players_hat)
 }
 
-fn person(pen: Pen, camera: Camera, track: Track, name: Str, color: Str) {
+fn person(pen: Pen, camera: Camera, round: Round, track: Track, name: Str, color: Literal) {
   center = camera.follow(tick => track.at(tick))
-  brush.placed(pen, center, heading(camera, track), () => body(pen, color, swing(camera, track)))
+  if track.seat is some(seat) and seat.since <= camera.tick() {
+    shapes = figures.rider("#1a0f24", bulk: 8.0) + figures.rider(color, bulk: 3.0)
+    fixtures.figure(pen, camera, round.rivals[seat.animal].mount, shapes)
+    name_tag(pen, center, name, color, 1280.0)
+  } else {
+    brush.placed(pen, center, heading(camera, track), () => body(pen, color, swing(camera, track)))
+    name_tag(pen, center, name, color, 820.0)
+  }
+}
 
-  // A name goes on the side that's toward the middle, where it can't be cut off.
+// Near the top of the picture a name goes underneath, where it can't be cut off.
+fn name_tag(pen: Pen, center: Point, name: Str, color: Str, distance: F64) {
   side = if center.y < -6000.0 { 1.0 } else { -1.0 }
-  brush.label(pen, center + Point { y: side * 820.0 }, name, color)
+  brush.label(pen, center + Point { y: side * distance }, name, color)
 }
 
 // People face the way that they last moved over the ground, and at first they face the organ.

@@ -1,4 +1,5 @@
 // Says in words how the player's dash ends.
+import ./carousel { Tick }
 import ./round { Round }
 import ./story { Story, in_seconds }
 
@@ -15,7 +16,9 @@ pub fn ending(round: Round, story: Story) -> Text {
   "{reach}, {in_seconds(lead.abs())} {if lead > 0 { "before" } else { "after" }} {name}."
 }
 
-pub fn tally(story: Story) -> Text {
-  poles = story.player.bumps.size.with_noun("pole", "poles")
-  "You grab {story.brass_count()} of {story.grabs.size} brass rings and hit {poles}."
+// Counts what has happened up to and including the tick `until`.
+pub fn tally(story: Story, until: Tick) -> Text {
+  brass = story.grabs.count(grab => grab is some(tick) and tick <= until)
+  poles = story.player.bumps.count(tick => tick <= until).with_noun("pole", "poles")
+  "You grab {brass} of {story.grabs.size} brass rings and hit {poles}."
 }

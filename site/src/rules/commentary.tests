@@ -1,4 +1,3 @@
-import ./carousel { Tick }
 import ./samples { duel, on_outer, walk_in }
 
 fn ending_of(degrees: Int, arrival: Tick) -> Text {
@@ -15,5 +14,8 @@ expect ending_of(270, 60) == "No empty animal comes by while you stand at the en
 
 test "the tally counts rings and poles" {
   round = Round { ..duel(60), poles: [on_outer(10)], brass: [on_outer(60), on_outer(25)] }
-  expect tally(Story.of(round, walk_in(60, 20))) == "You grab 1 of 2 brass rings and hit 1 pole."
+  story = Story.of(round, walk_in(60, 20))
+  expect tally(story, 29) == "You grab 0 of 2 brass rings and hit 0 poles."
+  expect tally(story, 30) == "You grab 1 of 2 brass rings and hit 0 poles."
+  expect tally(story, 47) == "You grab 1 of 2 brass rings and hit 1 pole."
 }

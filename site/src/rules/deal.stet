@@ -119,13 +119,11 @@ fn find_rival(
 fn find_steal(edit rng: Rng, round: Round) -> Route? {
   victim = try rng.choice(round.rivals)
   arrival = victim.route.ticks() - spare_ticks
-  curve.find(
-    edit rng,
-    round.start,
-    round.carousel.place(victim.mount, arrival),
-    arrival - 2,
-    arrival,
-  )
+  end = round.carousel.place(victim.mount, arrival)
+
+  // A dash that ends close to where it began is only a dull hairpin.
+  if end.distance_to(round.start) < round.start.radius * 3 / 4 { return none }
+  curve.find(edit rng, round.start, end, arrival - 2, arrival)
 }
 
 // The brass rings are spread along the dash, after the first stretch, which crosses the boardwalk.

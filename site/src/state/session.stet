@@ -17,7 +17,12 @@ pub live story = if @is_revealed {
   @undisturbed.with_plan(sketch.route)
 }
 
-pub live scene = Scene { round: progress.round, story: @story, time: playback.time }
+pub live scene = Scene {
+  round: progress.round,
+  story: @story,
+  time: playback.time,
+  is_revealed: @is_revealed,
+}
 
 // One button leads through the whole game. These are its label, and whether it can be pressed.
 pub live next_step = match progress.current.stage {

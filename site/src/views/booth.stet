@@ -13,7 +13,7 @@ pub view Booth() {
     <div class="barker" role="status">
       match playback.phase {
         :planning => <Advice/>
-        :running => <h2>"The music is playing…"</h2>
+        :running => <SoFar/>
         :finished => <Verdict/>
       }
     </div>
@@ -41,6 +41,11 @@ view Advice() {
   }
 }
 
+view SoFar() {
+  <h2>"The music is playing…"</h2>
+  <p id="tally">{commentary.tally(session.story, playback.tick)}</p>
+}
+
 view Verdict() {
   ending = commentary.ending(progress.round, session.story)
 
@@ -51,7 +56,7 @@ view Verdict() {
   } else {
     <h2>"Left standing"</h2>
     <p id="ending">"{ending} That costs a ticket."</p>
-    <p id="tally">{commentary.tally(session.story)}</p>
+    <p id="tally">{commentary.tally(session.story, progress.round.music)}</p>
   }
 }
 

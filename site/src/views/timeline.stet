@@ -13,7 +13,7 @@ pub view Timeline() {
         for rival in progress.round.rivals key rival.character {
           <Pin
             tick={rival.route.ticks()}
-            name={rival.character.title}
+            name={rival.character.title.first_bytes(1)}
             color={rival.character.color}
           />
         }
