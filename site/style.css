@@ -87,3 +87,5 @@ canvas { display: block; width: 100%; aspect-ratio: 1; user-select: none }
 .receipt { margin: 0.2rem 0 0; padding: 0; font-size: 0.85rem; list-style: none }
 .receipt li { display: flex; justify-content: space-between; margin: 0; color: var(--muted-foreground) }
 .receipt li:last-child { margin-top: 0.2rem; padding-top: 0.2rem; border-top: 1px dashed var(--border) }
+
+.teller { display: grid; gap: 0.25rem; color: var(--muted-foreground); font-size: 0.8rem; text-align: center }

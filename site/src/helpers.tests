@@ -3,18 +3,23 @@
 import test_tabs { BrowserTab, css, open_tab, wait }
 import ./rules/cast { Character }
 import ./rules/deal { Deal, deal }
+import ./rules/game { Game }
 import ./rules/route { Route }
 import ./rules/spot { Spot }
+import ./rules/story { Story }
+
+// On this carousel, a line that goes straight in meets no pole, which would delay it.
+pub const seed = 12
 
 pub fn open_fair() -> BrowserTab {
-  tab = open_tab("/?carousel=7")
+  tab = open_tab("/?carousel={seed}")
   tab.set_frame_rate(4)
   wait(500ms)
   tab
 }
 
 // The round that `open_fair` begins with.
-pub fn first_deal() -> Deal { deal(7, 0, Character.all) }
+pub fn first_deal() -> Deal { deal(seed, 0, Character.all) }
 
 // Where a canvas shows a spot, once that's been turned by `turn` hundredths of a degree.
 pub fn pixel(tab: BrowserTab, canvas: Str, spot: Spot, turn: Int = 0) -> (F64, F64) {
@@ -57,6 +62,13 @@ pub fn trace(tab: BrowserTab, route: Route) {
 }
 
 pub fn play_music(tab: BrowserTab) {
+  wait(500ms)
   tab.click("Start the music")
   wait(8s)
+}
+
+// Keeps a test's own copy of the game in step with the page, so that it knows the next deal.
+pub fn win_round(edit game: Game) {
+  game.settle(Story.of(game.deal.round, game.deal.perfect_dash))
+  game.go_on()
 }

@@ -1,5 +1,6 @@
-import test_tabs { css }
-import ./helpers { draw, first_deal, open_fair, play_music, text_of, trace }
+import test_tabs { css, wait }
+import ./helpers { draw, first_deal, open_fair, play_music, text_of, trace, win_round }
+import ./rules/game { Game }
 import ./rules/samples { at }
 
 with test_tabs
@@ -43,4 +44,26 @@ test "a double click on Try again doesn't spend another ticket" {
   play_music(tab)
   tab.double_click("Try again")
   expect tab.is_enabled("Clear")
+}
+
+test "the fortune teller is right, and after the first round she has to be asked" {
+  set_time_limit(120s)
+  tab = open_fair()
+  var game = Game(helpers.seed)
+  trace(tab, game.deal.perfect_dash)
+  expect tab.is_visible("I foresee a seat")
+  foretold = text_of(tab, "#ending")
+  play_music(tab)
+  expect text_of(tab, "#ending").starts_with(foretold)
+
+  tab.click("Next round")
+  win_round(edit game)
+  trace(tab, game.deal.perfect_dash)
+  expect not tab.is_visible("I foresee a seat") and tab.count(css("#ending")) == 0
+  wait(1s)
+  tab.click("Ask the fortune teller")
+  expect text_of(tab, "#tally") == "You grab 3 of 3 brass rings and hit 0 poles."
+  play_music(tab)
+  expect text_of(tab, ".receipt b") == "100 | 300 | -200 | This round | 200"
+  expect text_of(tab, "#score") == "600"
 }

@@ -1,9 +1,9 @@
-import test_tabs { wait }
+import test_tabs { BrowserTab, wait }
 import ./helpers {
   color_at, draw, first_deal, open_fair, play_music, players_hat, pole_red, text_of, trace,
 }
 import ./rules/samples { at }
-import ./rules/spot { Spot }
+import ./rules/spot { Point }
 
 with test_tabs
 
@@ -44,16 +44,22 @@ test "the perfect dash can be drawn by hand" {
   expect text_of(tab, "#clock") == text_of(tab, "#music")
 }
 
+// The first brass ring's right side, which has no glint on it.
+fn brass_color(tab: BrowserTab, tick: Int) -> Text {
+  round = first_deal().round
+  center = round.brass[0].home.turned(round.carousel.speed(round.brass[0].ring) * tick)
+  tab.type("Time", "{tick}")
+  color_at(tab, "#above", (center.point() + Point { x: 310.0 }).spot())
+}
+
 test "a brass ring is there until it's grabbed" {
   tab = open_fair()
-  brass = first_deal().round.brass[0]
-  turn = first_deal().round.carousel.speed(brass.ring)
-  rim = Spot { ..brass.home, radius: brass.home.radius - 310 }
+  music = first_deal().round.music
+  expect brass_color(tab, music) == brass_gold
   trace(tab, first_deal().perfect_dash)
   play_music(tab)
-  expect color_at(tab, "#above", rim, turn: turn * first_deal().round.music) != brass_gold
-  tab.type("Time", "15")
-  expect color_at(tab, "#above", rim, turn: turn * 15) == brass_gold
+  expect brass_color(tab, 5) == brass_gold
+  expect brass_color(tab, music) != brass_gold
 }
 
 test "the line can't be changed while the music plays, which waits for a hidden tab" {

@@ -15,14 +15,11 @@ const figure_scale = 17.0
 pub fn paint(pen: Pen, camera: Camera, round: Round, story: Story) {
   for rival in round.rivals { animal(pen, camera, rival) }
   for fixture in round.poles { pole(pen, camera.fixture(fixture)) }
-  for i, fixture in round.brass {
-    is_gone = story.grabs[i] is some(tick) and tick <= camera.tick()
-    if not is_gone { brass_ring(pen, camera.fixture(fixture)) }
-  }
+  for fixture in story.brass_left(round, camera.tick()) { brass_ring(pen, camera.fixture(fixture)) }
 }
 
 // An animal has no ghost once it's too late to beat its rival.
-pub fn paint_ghosts(pen: Pen, camera: Camera, round: Round) {
+pub fn paint_ghosts(pen: Pen, camera: Camera, round: Round, story: Story) {
   for rival in round.rivals {
     if rival.route.ticks() < camera.tick() { continue }
     center = camera.fixture(rival.mount)
@@ -31,7 +28,7 @@ pub fn paint_ghosts(pen: Pen, camera: Camera, round: Round) {
     dashed(pen, 220.0, () => hoop(pen, center, F64(animal_reach), rival.character.color, 70.0))
   }
 
-  for fixture in round.brass {
+  for fixture in story.brass_left(round, camera.tick()) {
     center = camera.fixture(fixture)
     faded(pen, 0.9, () => hoop(pen, center, 310.0, gold, 150.0))
     dashed(pen, 180.0, () => hoop(pen, center, F64(brass_reach), gold, 70.0))

@@ -57,7 +57,7 @@ fn plans_from_above(pen: Pen, camera: Camera, scene: Scene) {
     () => fixtures.paint(pen, camera, scene.round, scene.story),
   )
   if has_ghosts {
-    fixtures.paint_ghosts(pen, Camera { ..camera, time: F64(arrival) }, scene.round)
+    fixtures.paint_ghosts(pen, Camera { ..camera, time: F64(arrival) }, scene.round, scene.story)
   }
 
   lines.player(pen, camera, scene.story.player)

@@ -19,6 +19,7 @@ pub type Game {
   pub readonly wins: List<Win> = [],
   pub readonly tickets: Int = tickets_per_game,
   pub readonly stage: Stage = :open,
+  pub readonly has_paid_teller: Bool = false,
 }
   // Each win puts exactly one rival out.
   claim @rivals.size + @wins.size == rounds
@@ -35,6 +36,13 @@ pub fn Game.round_number(self) -> Int {
 
 pub fn Game.points(self) -> Int { @wins.sum(win => win.score.points()) }
 pub fn Game.is_over(self) -> Bool { @rivals.is_empty() or @tickets == 0 }
+
+// The fortune teller shows how a line will end while it's being drawn. The first round is free.
+pub fn Game.is_foretold(self) -> Bool { @round_number() == 1 or @has_paid_teller }
+
+pub fn Game.ask_teller(edit self) {
+  if @stage == :open and not @is_foretold() { @has_paid_teller = true }
+}
 
 // Records how the current round went.
 pub fn Game.settle(edit self, story: Story) {
@@ -60,6 +68,7 @@ pub fn Game.settle(edit self, story: Story) {
     brass: story.brass_count(),
     bumps: story.player.bumps.size,
     is_photo_finish: robbed.route.ticks() - seat.since <= photo_finish_ticks,
+    was_foretold: @has_paid_teller,
   }
 
   // The rival who's robbed may go on to rob another, so they aren't always the one who's out.
@@ -71,6 +80,10 @@ pub fn Game.settle(edit self, story: Story) {
 // Deals the next round after a win, or opens the same one again after a loss.
 pub fn Game.go_on(edit self) {
   if @is_over() { return }
-  if @stage == :won { @deal = deal(@seed, @wins.size, @rivals) }
+  if @stage == :won {
+    @deal = deal(@seed, @wins.size, @rivals)
+    @has_paid_teller = false
+  }
+
   @stage = :open
 }

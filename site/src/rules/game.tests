@@ -42,3 +42,15 @@ test "a photo finish is a lead of up to a fifth of a second" {
   game.settle(Story.of(duel(88), walk_in(88, arrival)))
   expect game.points() == points
 }
+
+test "the fortune teller is free in the first round, and then takes half of a round" {
+  var game = Game(7)
+  for round in 1..=3 {
+    expect game.is_foretold() == (round == 1)
+    if round < 3 { game.ask_teller() }
+    play_perfectly(edit game)
+    game.go_on()
+  }
+
+  expect game.wins.map(win => win.score.points()) == [400, 200, 400]
+}

@@ -8,7 +8,7 @@ pub const bump_cost = 30
 // It's a photo finish if the player sits no more than this many ticks before the rival arrives.
 pub const photo_finish_ticks = 6
 
-pub data Score { brass: Size, bumps: Size, is_photo_finish: Bool }
+pub data Score { brass: Size, bumps: Size, is_photo_finish: Bool, was_foretold: Bool = false }
 
 pub data Item { label: Text, points: Int }
 
@@ -34,6 +34,10 @@ pub fn Score.items(self) -> List<Item> {
       label: @bumps.with_noun("pole", "poles"),
       points: -min(@bumps, 3) * bump_cost,
     })
+  }
+
+  if @was_foretold {
+    items.push(Item { label: "Fortune teller's half", points: -items.sum(item => item.points) / 2 })
   }
 
   items

@@ -1,5 +1,5 @@
 // What happens to everyone in a round. The pictures, the words and the score all come from this.
-import ./carousel { Tick, ticks_per_second }
+import ./carousel { Fixture, Tick, ticks_per_second }
 import ./ride { Ride }
 import ./round { Round }
 import ./route { Route }
@@ -26,6 +26,15 @@ pub data Story {
 }
 
 pub fn Story.brass_count(self) -> Size { @grabs.count(grab => grab is not none) }
+
+pub fn Story.brass_left(self, round: Round, tick: Tick) -> List<Fixture> {
+  var left = List<Fixture>()
+  for i, grab in @grabs {
+    if not (grab is some(grabbed) and grabbed <= tick) { left.push(round.brass[i]) }
+  }
+
+  left
+}
 
 // The name of whoever gets an animal, and the tick at which they do.
 pub fn Story.rider_of(self, animal: Int, round: Round) -> (Text, Tick)? {

@@ -16,6 +16,7 @@ fn linked_seed() -> Int? {
 
 fn random_seed() -> Int { 1 + Random.below(carousels) }
 
+pub fn ask_teller() { @current.ask_teller() }
 pub fn settle(story: Story) { @current.settle(story) }
 
 pub fn go_on() {

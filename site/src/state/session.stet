@@ -9,7 +9,8 @@ import ./sketch
 // What the rivals do if the player stays out of their way.
 live undisturbed = Story.of(progress.round, Route(progress.round.start))
 
-pub live is_revealed = playback.phase != :planning
+pub live is_revealed =
+  playback.phase != :planning or (progress.current.is_foretold() and not sketch.is_blank)
 
 pub live story = if @is_revealed {
   Story.of(progress.round, sketch.route)

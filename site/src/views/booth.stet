@@ -21,6 +21,7 @@ pub view Booth() {
       <Icon name={icons.music}/>
       {session.next_step}
     </button>
+    <Teller/>
     <Seats/>
   </aside>
 }
@@ -33,12 +34,33 @@ view Advice() {
       <b>"You"</b>
       " to meet one first."
     </p>
+  } else if session.is_revealed {
+    <h2>
+      if session.story.player.seat is none { "I foresee no seat" } else { "I foresee a seat" }
+    </h2>
+    <p id="ending">{commentary.ending(progress.round, session.story)}</p>
+    <p id="tally">{commentary.tally(session.story, progress.round.music)}</p>
   } else {
     <h2>"Aim for where it will be"</h2>
     <p>
       "End your line in an animal's dashed circle. Check each ring's view for poles in your way."
     </p>
   }
+}
+
+view Teller() {
+  <div class="teller">
+    if progress.current.has_paid_teller {
+      <p>"The fortune teller takes half of this round's points."</p>
+    } else if progress.current.is_foretold() {
+      <p>"The fortune teller reads your line for free in the first round."</p>
+    } else {
+      <button class="small" disabled={not sketch.can_draw} on.click={progress.ask_teller()}>
+        <Icon name={icons.sparkles}/>"Ask the fortune teller"
+      </button>
+      <p>"She takes half of this round's points."</p>
+    }
+  </div>
 }
 
 view SoFar() {
