@@ -89,3 +89,26 @@ canvas { display: block; width: 100%; aspect-ratio: 1; user-select: none }
 .receipt li:last-child { margin-top: 0.2rem; padding-top: 0.2rem; border-top: 1px dashed var(--border) }
 
 .teller { display: grid; gap: 0.25rem; color: var(--muted-foreground); font-size: 0.8rem; text-align: center }
+
+.board { position: relative }
+.hint { position: absolute; top: 95.6%; left: 50%; color: var(--gold); font-size: 0.85rem; font-weight: 700; white-space: nowrap; pointer-events: none; translate: 0 -50% }
+.hint span { margin-left: 1.6rem; padding: 0.2rem 0.6rem; border-radius: 1rem; color: #1a0f24; background: var(--gold) }
+.hint::before { content: ""; position: absolute; top: 50%; width: 2.2rem; height: 2.2rem; border: 2px solid; border-radius: 50%; translate: -50% -50% }
+
+@media (prefers-reduced-motion: no-preference) {
+  .hint::before { animation: beckon 1.5s ease-out infinite }
+}
+
+@keyframes beckon {
+  from { scale: 0.6 }
+  to { scale: 1.4; opacity: 0 }
+}
+
+dialog h2 { color: var(--gold); font-size: 1.4rem }
+
+.help { width: 52rem; max-width: calc(100vw - 1.5rem) }
+.help ol { display: grid; gap: 0.8rem; align-content: start; margin: 0; padding-left: 1.2rem; color: var(--muted-foreground) }
+.help h3 { margin: 0 0 0.3rem; font-size: 0.95rem }
+.help .receipt { margin-bottom: 1rem }
+.help .receipt li { margin: 0; padding: 0; border: 0 }
+.help p, .help dl { color: var(--muted-foreground); font-size: 0.85rem }

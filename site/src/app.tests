@@ -31,3 +31,11 @@ test "the second view changes rings with the line, until that's turned off" {
   draw(tab, [at(3000, 90)])
   expect text_of(tab, "[aria-selected=true]") == "Middle"
 }
+
+test "the help opens and closes, and keeps the keys from the game" {
+  tab = open_fair()
+  tab.click("How to play")
+  tab.press("w")
+  tab.click("Back to the fair")
+  expect not tab.is_visible("Back to the fair") and text_of(tab, "#line-time") == "0.00 s"
+}

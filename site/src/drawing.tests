@@ -57,3 +57,39 @@ test "a second finger is ignored, and an interrupted touch leaves no mark" {
   tab.cancel_touch()
   expect text_of(tab, "#line-time") == "0.00 s" and tab.is_disabled("Undo")
 }
+
+test "Wait adds time but no distance, and taking hold of the tip again keeps it" {
+  tab = open_fair()
+  draw(tab, [at(6250, 90)])
+  tab.click("Wait 0.2 s")
+  tab.press("w")
+  expect text_of(tab, "#line-time") == "1.40 s"
+  draw(tab, [at(6500, 90), at(6450, 90), at(3250, 90)])
+  expect text_of(tab, "#line-time") == "2.40 s"
+}
+
+test "a line can't outlast the music" {
+  tab = open_fair()
+  draw(tab, [at(9000, 0), at(9000, 270), at(9000, 180)])
+  expect text_of(tab, "#line-time") == text_of(tab, "#music")
+  expect tab.is_disabled("Wait 0.2 s")
+}
+
+test "a round can be played by keyboard" {
+  tab = open_fair()
+  tab.focus(css("#above"))
+  for key in ["up", "up", "up", "down", "right", "right", "right", "right", "right", "right"] {
+    tab.press(key)
+  }
+
+  // Six turns of 15° to the right leave the line heading east, 7.7 m below the axle.
+  for _ in 0..5 { tab.press("up") }
+  expect text_of(tab, "#line-time") == "1.30 s"
+  expect color_at(tab, "#above", at(8200, 70)) == line_cream
+
+  tab.press("1")
+  expect text_of(tab, "[aria-selected=true]") == "Inner"
+  tab.press("g")
+  tab.press("c")
+  expect tab.is_visible("The music is playing…") and text_of(tab, "#line-time") == "1.30 s"
+}

@@ -1,6 +1,6 @@
 // A walking line, as seen from above.
 import ./carousel { Tick, longest_tune, organ_radius, rim_radius }
-import ./spot { Spot }
+import ./spot { Point, Spot }
 
 // Everyone walks this far in a tick, which is three meters a second.
 pub const stride = 100
@@ -44,6 +44,19 @@ pub fn Route.head_for(edit self, target: Spot, music: Tick) {
   while @tip().distance_to(goal) >= stride {
     if not @step_to(stride_toward(@tip(), goal), music) { return }
   }
+}
+
+// Turns this many degrees to the walker's right, and then takes some steps.
+pub fn Route.steer(edit self, degrees: F64, steps: Tick, music: Tick) {
+  tip = @tip()
+  way = match @spots.last_where(spot => spot != tip) {
+    some(behind) => tip.point() - behind.point()
+    none => -tip.point()
+  }
+
+  angle = way.y.atan2(way.x) + degrees.to_radians()
+  ahead = Point { x: angle.cos(), y: angle.sin() } * F64(steps * stride + stride / 2)
+  @head_for((tip.point() + ahead).spot(), music)
 }
 
 pub fn Route.pause(edit self, ticks: Tick, music: Tick) {

@@ -44,3 +44,11 @@ test "a line can be cut at the step nearest to a spot" {
   route.cut_to(20)
   expect route.tip() == at(7000, 90)
 }
+
+test "steering goes on from the last step that moved, and at first toward the organ" {
+  var route = Route(at(9000, 90))
+  route.steer(0.0, 50, 300)
+  route.pause(4, 300)
+  route.steer(90.0, 30, 300)
+  expect route.ticks() == 84 and route.tip().distance_to(Spot { radius: 5000, angle: 5313 }) < 20
+}

@@ -14,6 +14,9 @@ const grip = 500
 const retrace_reach = 250
 const retrace_steps = 15
 
+const wait_ticks = 6
+const steps_per_key = 3
+
 // A stroke lasts from a press until its release, and is one step to undo.
 data Stroke { pointer: Int, before: Route, first_step: Tick }
 
@@ -23,6 +26,7 @@ var stroke: Stroke? = none
 
 pub live is_blank = @route.ticks() == 0
 pub live can_draw = playback.phase == :planning
+pub live can_extend = @can_draw and @route.ticks() < progress.round.music
 pub live can_undo = @can_draw and @history.can_undo()
 
 // A press on the line cuts it there, and a press anywhere else extends it.
@@ -44,6 +48,9 @@ pub fn press(pointer: Int, spot: Spot) {
 pub fn drag(pointer: Int, spot: Spot) {
   held = @stroke else return
   if held.pointer != pointer { return }
+
+  // A hand seldom lands exactly on the tip. If the line followed it at once, it would get a kink.
+  if @route.ticks() == held.first_step and @route.tip().distance_to(spot) <= grip { return }
   recent = max(held.first_step, @route.ticks() - retrace_steps)
   if @route.step_near(spot, retrace_reach, from: recent) is some(step) and step < @route.ticks() {
     @route.cut_to(step)
@@ -72,14 +79,27 @@ pub fn finish_stroke() {
 }
 
 // Makes a change that's one step to undo.
-fn replace_with(changed: Route) {
+fn change(make_change: fn(edit Route)) {
   if not @can_draw { return }
   finish_stroke()
-  @history.change(edit @route, it => it = copy changed)
+  var changed = @route
+  make_change(edit changed)
+  if changed != @route { @history.record(@route) }
+  @route = changed
   show_tip()
 }
 
-pub fn clear() { replace_with(Route(progress.round.start)) }
+pub fn wait() { change(line => line.pause(wait_ticks, progress.round.music)) }
+
+pub fn steer(degrees: F64) {
+  change(line => line.steer(degrees, steps_per_key, progress.round.music))
+}
+
+pub fn back_up() {
+  change(line => line.cut_to(max(line.ticks() - steps_per_key, 0)))
+}
+
+pub fn clear() { change(line => line.cut_to(0)) }
 
 // Begins a new round's line.
 pub fn start_over() {

@@ -12,28 +12,55 @@ fn spot_under(event: PointerEvent) -> Spot {
   (from_middle * (2.0 * horizon)).spot()
 }
 
+fn draw_by_key(event: KeyEvent) {
+  if event.alt or event.ctrl or event.meta { return }
+  match event.key {
+    "ArrowUp" => sketch.steer(0.0)
+    "ArrowLeft" => sketch.steer(-15.0)
+    "ArrowRight" => sketch.steer(15.0)
+    "ArrowDown" => sketch.back_up()
+    else => return
+  }
+
+  event.prevent_default()
+}
+
 pub view AboveView() {
   <section class="view above">
     <header>
       <h2>"From above"</h2>
       <p>"Your line takes " <b id="line-time">{in_seconds(sketch.route.ticks())}</b></p>
     </header>
-    <Easel
-      id="above"
-      scene={session.scene}
-      viewpoint={:above}
-      aria-label="The carousel from above"
-      on.pointerdown={if event.button == 0 { sketch.press(event.id, spot_under(event)) }}
-      on.pointermove={sketch.drag(event.id, spot_under(event))}
-      on.pointerup={sketch.release(event.id)}
-      on.pointercancel={sketch.cancel(event.id)}
-    />
+    <div class="board">
+      <Easel
+        id="above"
+        scene={session.scene}
+        viewpoint={:above}
+        aria-label="The carousel from above"
+        tabindex="0"
+        on.keydown={draw_by_key(event)}
+        on.pointerdown={if event.button == 0 { sketch.press(event.id, spot_under(event)) }}
+        on.pointermove={sketch.drag(event.id, spot_under(event))}
+        on.pointerup={sketch.release(event.id)}
+        on.pointercancel={sketch.cancel(event.id)}
+      />
+      if sketch.is_blank { <p class="hint"><span>"Drag from here"</span></p> }
+    </div>
     <Tools/>
   </section>
 }
 
 view Tools() {
   <footer>
+    <button
+      class="ghost small"
+      data-tip="Stand still at the end of your line, to let a pole go by"
+      data-tip-keys="W"
+      disabled={not sketch.can_extend}
+      on.click={sketch.wait()}
+    >
+      <Icon name={icons.hourglass}/>"Wait 0.2 s"
+    </button>
     <button class="ghost small" disabled={not sketch.can_undo} on.click={sketch.undo_last()}>
       <Icon name={icons.undo_2}/>"Undo"
     </button>

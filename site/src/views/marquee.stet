@@ -1,6 +1,7 @@
 // The page's title, and how the game stands.
 import icons { Icon }
 import ../rules/game { rounds, tickets_per_game }
+import ../state/commands
 import ../state/progress
 
 pub view Marquee() {
@@ -11,6 +12,9 @@ pub view Marquee() {
       <div><dt>"Tickets"</dt><dd><Tickets left={progress.current.tickets}/></dd></div>
       <div><dt>"Score"</dt><dd id="score">{progress.current.points().with_commas()}</dd></div>
     </dl>
+    <div class="row">
+      <button class="small" on.click={commands.show_help(true)}>"How to play"</button>
+    </div>
   </header>
 }
 

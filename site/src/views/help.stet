@@ -1,0 +1,59 @@
+// How to play.
+import widgets/dialog
+import widgets/shortcuts
+import ../rules/score
+import ../rules/story { in_seconds }
+import ../rules/walker { daze_ticks }
+import ../state/commands
+
+pub view Help(on.close) {
+  <dialog.Dialog class="help" aria-label="How to play" on.close={on.close()}>
+    <h2>"How to play"</h2>
+    <div class="columns">
+      <Steps/>
+      <div>
+        <h3>"Points"</h3>
+        <ul class="receipt">
+          <li>"A seat" <b>"{score.seat_points}"</b></li>
+          <li>"Each brass ring" <b>"{score.brass_points}"</b></li>
+          <li>
+            "Winning by {in_seconds(score.photo_finish_ticks)} or less"
+            <b>"{score.photo_finish_points}"</b>
+          </li>
+          <li>"Each pole, up to three" <b>"-{score.bump_cost}"</b></li>
+        </ul>
+        <h3>"Keys"</h3>
+        <shortcuts.Sheet commands={commands.all}/>
+        <p>
+          "To draw by keyboard, Tab to the first picture. ↑ walks on, ← and → steer, and ↓ backs up."
+        </p>
+      </div>
+    </div>
+    <button class="primary" on.click={on.close()}>"Back to the fair"</button>
+  </dialog.Dialog>
+}
+
+view Steps() {
+  <ol class="wide">
+    <li>
+      <b>"Draw your dash. "</b>
+      "You'll walk the line exactly as it looks from above, while the rings turn beneath you. "
+      "Press anywhere on the line to draw again from there."
+    </li>
+    <li>
+      <b>"End it at an empty animal. "</b>
+      "Dashed circles show where things will be when you reach the end. You wait there, and climb "
+      "onto the first empty animal in reach. The earliest arrival keeps it, and ties go to you."
+    </li>
+    <li>
+      <b>"Ride along to check. "</b>
+      "In the second picture one ring stands still, and your line bends instead. Whatever it "
+      "touches on that ring, you'll really meet. A pole floors you for {in_seconds(daze_ticks)}."
+    </li>
+    <li>
+      <b>"Start the music. "</b>
+      "A rival who's standing when it stops is out, and one seat goes too. If it's you, it costs a "
+      "ticket. There's always a way to get a seat and all three brass rings."
+    </li>
+  </ol>
+}
