@@ -39,3 +39,10 @@ test "the help opens and closes, and keeps the keys from the game" {
   tab.click("Back to the fair")
   expect not tab.is_visible("Back to the fair") and text_of(tab, "#line-time") == "0.00 s"
 }
+
+test "muting outlasts a reload" {
+  tab = open_fair()
+  tab.click("Turn the sound off")
+  tab.reload()
+  expect tab.is_visible("Turn the sound on")
+}

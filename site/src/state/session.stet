@@ -2,6 +2,8 @@
 import ../paint/picture { Scene }
 import ../rules/route { Route }
 import ../rules/story { Story }
+import ../sound/organ
+import ../sound/tune
 import ./playback
 import ./progress
 import ./sketch
@@ -40,6 +42,7 @@ pub action go_on() {
 
   if not @can_go_on { return }
   sketch.finish_stroke()
+  organ.wake()
   if playback.phase == :planning { playback.start() } else { leave_round() }
 
   // Without this pause, a double click on "Try again" would run the losing line a second time.
@@ -57,12 +60,18 @@ task run_music {
   run while playback.phase == :running
 
   var last_frame = await Window.next_frame()
+  var unheard_tick = 0
   while playback.phase == :running {
     now = await Window.next_frame()
 
     // A hidden tab gets no frames, so a long gap counts as a short one.
     playback.advance(min(now - last_frame, 250.0) / 1000.0, progress.round.music)
     if playback.phase == :finished { progress.settle(@story) }
+    while unheard_tick <= playback.tick {
+      for note in tune.notes_at(unheard_tick, @story) { organ.play(note) }
+      unheard_tick += 1
+    }
+
     last_frame = now
   }
 }

@@ -1,6 +1,7 @@
 // The page's title, and how the game stands.
 import icons { Icon }
 import ../rules/game { rounds, tickets_per_game }
+import ../sound/organ
 import ../state/commands
 import ../state/progress
 
@@ -14,8 +15,17 @@ pub view Marquee() {
     </dl>
     <div class="row">
       <button class="small" on.click={commands.show_help(true)}>"How to play"</button>
+      <MuteButton/>
     </div>
   </header>
+}
+
+view MuteButton() {
+  label = if organ.is_muted { "Turn the sound on" } else { "Turn the sound off" }
+
+  <button class="icon small" aria-label={label} data-tip={label} on.click={organ.toggle_mute()}>
+    <Icon name={if organ.is_muted { icons.volume_x } else { icons.volume_2 }}/>
+  </button>
 }
 
 view Tickets(left: Int) {
