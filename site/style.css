@@ -112,3 +112,10 @@ dialog h2 { color: var(--gold); font-size: 1.4rem }
 .help .receipt { margin-bottom: 1rem }
 .help .receipt li { margin: 0; padding: 0; border: 0 }
 .help p, .help dl { color: var(--muted-foreground); font-size: 0.85rem }
+
+.scorecard { width: 33rem; max-width: calc(100vw - 1.5rem) }
+.scorecard h2, .scorecard > p { text-align: center }
+.scorecard > p { color: var(--muted-foreground) }
+.scorecard > .row { justify-content: center }
+.parade { display: flex; justify-content: center; gap: 0.5rem }
+.parade svg { width: 17% }

@@ -1,11 +1,14 @@
 // A game of musical chairs, in which the player draws a dash across a turning carousel.
+import widgets/toasts
 import widgets/tooltips
 import ./state/commands
+import ./state/session
 import ./views/above { AboveView }
 import ./views/booth { Booth }
 import ./views/help { Help }
 import ./views/marquee { Marquee }
 import ./views/riding { RidingView }
+import ./views/scorecard { Scorecard }
 import ./views/timeline { Timeline }
 
 view Page() {
@@ -16,6 +19,8 @@ view Page() {
     <Timeline/>
     <Booth/>
     if commands.shows_help { <Help on.close={commands.show_help(false)}/> }
+    if session.shows_scorecard { <Scorecard on.close={session.close_scorecard()}/> }
+    <toasts.ToastList/>
     <tooltips.Tooltips/>
   </main>
 }

@@ -1,5 +1,5 @@
 // A whole game: five rounds, each with one seat fewer than the last.
-import ./cast { Animal, Character }
+import ./cast { Character }
 import ./deal { Deal, deal }
 import ./score { Score, photo_finish_ticks }
 import ./story { Story }
@@ -10,7 +10,7 @@ pub const tickets_per_game = 3
 // Where the current round stands.
 pub type Stage = open | won | lost
 
-pub data Win { animal: Animal, left_standing: Character, score: Score }
+pub data Win { robbed: Character, left_standing: Character, score: Score }
 
 pub type Game {
   pub readonly seed: Int,
@@ -73,7 +73,7 @@ pub fn Game.settle(edit self, story: Story) {
 
   // The rival who's robbed may go on to rob another, so they aren't always the one who's out.
   loser = story.rivals.find_where(track => track.seat is none) else panic("there's a seat too few")
-  @wins.push(Win { animal: robbed.character.animal, left_standing: @rivals.remove(loser), score })
+  @wins.push(Win { robbed: robbed.character, left_standing: @rivals.remove(loser), score })
   @stage = :won
 }
 

@@ -8,6 +8,8 @@ import ./playback
 import ./progress
 import ./sketch
 
+pub var shows_scorecard = false
+
 // What the rivals do if the player stays out of their way.
 live undisturbed = Story.of(progress.round, Route(progress.round.start))
 
@@ -30,7 +32,7 @@ pub live scene = Scene {
 // One button leads through the whole game. These are its label, and whether it can be pressed.
 pub live next_step = match progress.current.stage {
   :open => "Start the music"
-  _ if progress.current.is_over() => "Play again"
+  _ if progress.current.is_over() => "See your scorecard"
   :won => "Next round"
   :lost => "Try again"
 }
@@ -43,17 +45,32 @@ pub action go_on() {
   if not @can_go_on { return }
   sketch.finish_stroke()
   organ.wake()
-  if playback.phase == :planning { playback.start() } else { leave_round() }
+  if playback.phase == :planning {
+    playback.start()
+  } else if progress.current.is_over() {
+    @shows_scorecard = true
+  } else {
+    leave_round()
+  }
 
   // Without this pause, a double click on "Try again" would run the losing line a second time.
   await sleep(500ms)
 }
 
 fn leave_round() {
-  is_same_round = progress.current.stage == :lost and not progress.current.is_over()
+  was_won = progress.current.stage == :won
   progress.go_on()
   playback.plan()
-  if not is_same_round { sketch.start_over() }
+  if was_won { sketch.start_over() }
+}
+
+pub fn close_scorecard() { @shows_scorecard = false }
+
+pub fn start_game(seed: Int) {
+  close_scorecard()
+  progress.start_game(seed)
+  playback.plan()
+  sketch.start_over()
 }
 
 task run_music {

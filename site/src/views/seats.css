@@ -3,4 +3,4 @@ li { display: flex; align-items: center; gap: 0.6rem; margin: 0; padding: 0.2rem
 li + li { border-top: 1px solid var(--border) }
 li > span { margin-inline-start: auto; font-variant-numeric: tabular-nums }
 .taken { color: var(--foreground) }
-svg { width: 2.25rem }
+li svg { width: 2.25rem }

@@ -24,7 +24,7 @@ pub view Seats() {
   </ul>
 }
 
-view Portrait(character: Character) {
+pub view Portrait(character: Character) {
   <svg viewBox="-55 -57 110 94" aria-hidden="true" stroke-linecap="round" stroke-linejoin="round">
     for i, shape in figures.animal_of(character) key i {
       if shape.width > 0.0 {
