@@ -1,11 +1,14 @@
 import test_tabs { css, wait }
-import ./helpers { draw, first_deal, open_fair, play_music, text_of, trace, win_round }
+import ./helpers {
+  color_at, draw, first_deal, open_fair, play_music, players_hat, text_of, trace, win_round,
+}
 import ./rules/game { Game }
 import ./rules/samples { at }
 
 with test_tabs
 
 test "a win is scored, and the next round has a seat fewer and a fresh line" {
+  set_time_limit(120s)
   tab = open_fair()
   expect text_of(tab, "#round") == "1 of 5" and text_of(tab, "#score") == "0"
   expect tab.texts(css(".seats li")) == first_deal().round.rivals.map(rival => {
@@ -66,4 +69,23 @@ test "the fortune teller is right, and after the first round she has to be asked
   play_music(tab)
   expect text_of(tab, ".receipt b") == "100 | 300 | -200 | This round | 200"
   expect text_of(tab, "#score") == "600"
+}
+
+test "a perfect dash can be watched after a win, and isn't scored" {
+  set_time_limit(120s)
+  tab = open_fair()
+  dash = first_deal().perfect_dash
+  expect not tab.is_visible("Watch a perfect dash")
+  draw(tab, [at(3250, 90)])
+  play_music(tab)
+  expect text_of(tab, "#score") == "100"
+
+  tab.click("Watch a perfect dash")
+  wait(8s)
+  tab.type("Time", "110")
+  expect color_at(tab, "#above", dash.after(110)) == players_hat
+  expect text_of(tab, "#score") == "100" and text_of(tab, "#round") == "1 of 5"
+
+  tab.click("Next round")
+  expect tab.is_visible("Steal a seat") and not tab.is_visible("Watch a perfect dash")
 }

@@ -10,13 +10,19 @@ import ./sketch
 
 pub var shows_scorecard = false
 
+// Once a round can't be tried again, the pictures can show the dash that it was built around.
+pub var shows_perfect_dash = false
+pub live can_show_perfect_dash = progress.current.stage == :won or progress.current.is_over()
+
 // What the rivals do if the player stays out of their way.
 live undisturbed = Story.of(progress.round, Route(progress.round.start))
 
 pub live is_revealed =
   playback.phase != :planning or (progress.current.is_foretold() and not sketch.is_blank)
 
-pub live story = if @is_revealed {
+pub live story = if @shows_perfect_dash {
+  Story.of(progress.round, progress.current.deal.perfect_dash)
+} else if @is_revealed {
   Story.of(progress.round, sketch.route)
 } else {
   @undisturbed.with_plan(sketch.route)
@@ -60,8 +66,19 @@ pub action go_on() {
 fn leave_round() {
   was_won = progress.current.stage == :won
   progress.go_on()
-  playback.plan()
+  back_to_planning()
   if was_won { sketch.start_over() }
+}
+
+fn back_to_planning() {
+  @shows_perfect_dash = false
+  playback.plan()
+}
+
+pub fn show_perfect_dash() {
+  if not @can_show_perfect_dash or playback.phase == :running { return }
+  @shows_perfect_dash = true
+  playback.start()
 }
 
 pub fn close_scorecard() { @shows_scorecard = false }
@@ -69,7 +86,7 @@ pub fn close_scorecard() { @shows_scorecard = false }
 pub fn start_game(seed: Int) {
   close_scorecard()
   progress.start_game(seed)
-  playback.plan()
+  back_to_planning()
   sketch.start_over()
 }
 

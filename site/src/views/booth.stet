@@ -12,6 +12,7 @@ pub view Booth() {
   <aside class="booth">
     <div class="barker" role="status">
       match playback.phase {
+        _ if session.shows_perfect_dash => <PerfectDash/>
         :planning => <Advice/>
         :running => <SoFar/>
         :finished => <Verdict/>
@@ -21,7 +22,17 @@ pub view Booth() {
       <Icon name={icons.music}/>
       {session.next_step}
     </button>
-    <Teller/>
+    if session.can_show_perfect_dash {
+      <button
+        class="small"
+        disabled={playback.phase == :running}
+        on.click={session.show_perfect_dash()}
+      >
+        <Icon name={icons.eye}/>"Watch a perfect dash"
+      </button>
+    } else {
+      <Teller/>
+    }
     <Seats/>
   </aside>
 }
@@ -66,6 +77,11 @@ view Teller() {
 view SoFar() {
   <h2>"The music is playing…"</h2>
   <p id="tally">{commentary.tally(session.story, playback.tick)}</p>
+}
+
+view PerfectDash() {
+  <h2>"A perfect dash"</h2>
+  <p>"Here's one way to get a seat and every brass ring, and miss every pole. It isn't scored."</p>
 }
 
 view Verdict() {
