@@ -9,6 +9,8 @@
   --foreground: #fff6e0;
   --card: #251633;
   --popover: #251633;
+  --sidebar: #251633;
+  --primary-text: #ffc93c;
   --muted: #33204a;
   --accent: #33204a;
   --secondary: #33204a;
@@ -46,6 +48,7 @@ body { min-height: 100dvh; background: radial-gradient(ellipse at 40% 45%, #2c16
   background: radial-gradient(circle, #ffe6a8 1.5px, #ffc93c33 2.5px, transparent 5px) left bottom / 22px 10px round no-repeat;
 }
 
+.booth p, .hint { margin: 0 }
 h1, h2 { margin: 0; font-family: var(--font-heading) }
 h1 { margin-inline-end: auto; color: var(--gold); font-size: 1.75rem; letter-spacing: 0; text-shadow: 0 0 1.2rem #ff9d3c66 }
 h1 small { color: var(--foreground); font-size: 0.62em; font-style: italic; font-weight: 400 }
@@ -73,9 +76,13 @@ canvas { display: block; width: 100%; aspect-ratio: 1; user-select: none }
 .swatch.outer { color: #cf4f80 }
 
 .booth { grid-area: booth; display: flex; flex-direction: column; gap: 0.7rem; padding-top: 0.4rem }
-.barker { display: grid; gap: 0.4rem; align-content: start; min-height: 8.2rem; padding: 0.85rem 1rem; border: 1px solid var(--border); border-radius: var(--radius); background: var(--card) }
+.barker { display: grid; gap: 0.5rem; align-content: start; min-height: 11.5rem; padding: 0.85rem 1rem; border: 1px solid var(--border); border-radius: var(--radius); background: var(--card) }
 .barker h2 { color: var(--gold); font-size: 1.05rem }
 .barker p { color: var(--muted-foreground); font-size: 0.9rem; line-height: 1.4 }
+.barker .brass { color: var(--gold) }
+.barker .pole { color: #ff8791 }
+.dock { display: grid }
+.dock p { display: none }
 .go { min-height: 2.9rem; font-size: 1.05rem; font-weight: 700 }
 
 .marquee dl { display: flex; gap: 1.75rem; margin: 0 }
@@ -88,6 +95,7 @@ canvas { display: block; width: 100%; aspect-ratio: 1; user-select: none }
 .receipt li { display: flex; justify-content: space-between; margin: 0; color: var(--muted-foreground) }
 .receipt li:last-child { margin-top: 0.2rem; padding-top: 0.2rem; border-top: 1px dashed var(--border) }
 
+.key { color: var(--muted-foreground); font-size: 0.8rem; line-height: 1.35 }
 .teller { display: grid; gap: 0.25rem; color: var(--muted-foreground); font-size: 0.8rem; text-align: center }
 
 .board { position: relative }
@@ -104,9 +112,12 @@ canvas { display: block; width: 100%; aspect-ratio: 1; user-select: none }
   to { scale: 1.4; opacity: 0 }
 }
 
-dialog h2 { color: var(--gold); font-size: 1.4rem }
+dialog h2 { margin-bottom: 0.8rem; color: var(--gold); font-size: 1.4rem }
 
 .help { width: 52rem; max-width: calc(100vw - 1.5rem) }
+.help .columns > ol { flex: 3 1 22rem }
+.help .columns > div { flex: 2 1 14rem }
+.help dl > * { padding-block: 0.15rem }
 .help ol { display: grid; gap: 0.8rem; align-content: start; margin: 0; padding-left: 1.2rem; color: var(--muted-foreground) }
 .help h3 { margin: 0 0 0.3rem; font-size: 0.95rem }
 .help .receipt { margin-bottom: 1rem }
@@ -119,3 +130,36 @@ dialog h2 { color: var(--gold); font-size: 1.4rem }
 .scorecard > .row { justify-content: center }
 .parade { display: flex; justify-content: center; gap: 0.5rem }
 .parade svg { width: 17% }
+
+/* On a tablet the booth goes under the pictures. */
+@media (width < 62rem) {
+  .fair {
+    grid-template:
+      "marquee  marquee"
+      "above    riding"
+      "timeline timeline"
+      "booth    booth"
+      / minmax(0, 1fr) minmax(0, 1fr);
+  }
+
+  .booth { width: min(100%, 30rem); margin-inline: auto }
+}
+
+/* On a phone the two pictures are stacked, and sized so that both can be seen while drawing. */
+@media (width < 44rem) {
+  .fair {
+    grid-template: "marquee" "above" "riding" "timeline" "booth" / minmax(0, 1fr);
+    gap: 0;
+    padding: 0.5rem 0.75rem 4.5rem;
+  }
+
+  h1 { width: 100%; font-size: 1.35rem }
+  .marquee { justify-content: space-between; column-gap: 0.5rem; padding-bottom: 0.8rem }
+  .marquee dl { gap: 1rem }
+  .view [role=tabpanel] { width: min(100%, max(16rem, 100svh - 100vw - 9rem)); margin-inline: auto }
+  .barker { min-height: 0 }
+
+  .dock { position: fixed; z-index: 1; inset: auto 0 0; grid-template-columns: 1fr auto; align-items: center; gap: 0.5rem; padding: 0.4rem 0.75rem; border-top: 1px solid var(--border); background: var(--card) }
+  .dock p { display: block; color: var(--gold); font-size: 0.9rem; font-weight: 700 }
+  .go { min-height: 2.6rem; font-size: 0.95rem }
+}

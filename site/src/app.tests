@@ -46,3 +46,11 @@ test "muting outlasts a reload" {
   tab.reload()
   expect tab.is_visible("Turn the sound on")
 }
+
+test "the page fits a phone and a tablet" {
+  tab = open_fair()
+  for width in [340, 390, 720, 1000] {
+    tab.resize(width, 800)
+    expect not tab.overflows_horizontally(test_tabs.css("html"))
+  }
+}

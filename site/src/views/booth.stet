@@ -8,9 +8,28 @@ import ../state/session
 import ../state/sketch
 import ./seats { Seats }
 
+live has_seat = session.story.player.seat is not none
+
+live headline = match playback.phase {
+  _ if session.shows_perfect_dash => "A perfect dash"
+  :planning if sketch.is_blank => "Steal a seat"
+  :planning if not session.is_revealed => "Aim for where it will be"
+  :planning => if @has_seat { "I foresee a seat" } else { "I foresee no seat" }
+  :running => "The music is playing…"
+  :finished => if @has_seat { "You have a seat!" } else { "Left standing" }
+}
+
 pub view Booth() {
   <aside class="booth">
+    <div class="dock">
+      <p aria-hidden="true">{@headline}</p>
+      <button class="primary go" disabled={not session.can_go_on} on.click={session.go_on()}>
+        <Icon name={icons.music}/>
+        {session.next_step}
+      </button>
+    </div>
     <div class="barker" role="status">
+      <h2>{@headline}</h2>
       match playback.phase {
         _ if session.shows_perfect_dash => <PerfectDash/>
         :planning => <Advice/>
@@ -18,10 +37,6 @@ pub view Booth() {
         :finished => <Verdict/>
       }
     </div>
-    <button class="primary go" disabled={not session.can_go_on} on.click={session.go_on()}>
-      <Icon name={icons.music}/>
-      {session.next_step}
-    </button>
     if session.can_show_perfect_dash {
       <button
         class="small"
@@ -34,25 +49,34 @@ pub view Booth() {
       <Teller/>
     }
     <Seats/>
+    <p class="key">
+      <b>"From a ring,"</b>
+      " that ring stands still and every line bends. Move the time slider to see why."
+    </p>
   </aside>
 }
 
 view Advice() {
   if sketch.is_blank {
-    <h2>"Steal a seat"</h2>
     <p>
       "Every empty animal has a rival running for it. Drag a line from "
       <b>"You"</b>
       " to meet one first."
     </p>
+    <p>
+      "Grab the "
+      <b class="brass">"brass rings"</b>
+      " and dodge the "
+      <b class="pole">"striped poles"</b>
+      " on the way."
+    </p>
   } else if session.is_revealed {
-    <h2>
-      if session.story.player.seat is none { "I foresee no seat" } else { "I foresee a seat" }
-    </h2>
     <p id="ending">{commentary.ending(progress.round, session.story)}</p>
     <p id="tally">{commentary.tally(session.story, progress.round.music)}</p>
+    if session.story.player.seat is none {
+      <p>"Try ending in an animal's dashed circle, which is where it will be by then."</p>
+    }
   } else {
-    <h2>"Aim for where it will be"</h2>
     <p>
       "End your line in an animal's dashed circle. Check each ring's view for poles in your way."
     </p>
@@ -75,12 +99,10 @@ view Teller() {
 }
 
 view SoFar() {
-  <h2>"The music is playing…"</h2>
   <p id="tally">{commentary.tally(session.story, playback.tick)}</p>
 }
 
 view PerfectDash() {
-  <h2>"A perfect dash"</h2>
   <p>"Here's one way to get a seat and every brass ring, and miss every pole. It isn't scored."</p>
 }
 
@@ -88,11 +110,9 @@ view Verdict() {
   ending = commentary.ending(progress.round, session.story)
 
   if progress.current.stage == :won and progress.current.wins.last() is some(win) {
-    <h2>"You have a seat!"</h2>
     <p id="ending">"{ending} {win.left_standing.title} is out."</p>
     <Receipt score={win.score}/>
   } else {
-    <h2>"Left standing"</h2>
     <p id="ending">"{ending} That costs a ticket."</p>
     <p id="tally">{commentary.tally(session.story, progress.round.music)}</p>
   }

@@ -34,11 +34,11 @@ pub view Help(on.close) {
 }
 
 view Steps() {
-  <ol class="wide">
+  <ol>
     <li>
       <b>"Draw your dash. "</b>
       "You'll walk the line exactly as it looks from above, while the rings turn beneath you. "
-      "Press anywhere on the line to draw again from there."
+      "Press on the line to draw again from there."
     </li>
     <li>
       <b>"End it at an empty animal. "</b>
@@ -48,7 +48,8 @@ view Steps() {
     <li>
       <b>"Ride along to check. "</b>
       "In the second picture one ring stands still, and your line bends instead. Whatever it "
-      "touches on that ring, you'll really meet. A pole floors you for {in_seconds(daze_ticks)}."
+      "touches on that ring, you'll really meet. A pole floors you for {in_seconds(daze_ticks)}, "
+      "which makes the rest of your dash late."
     </li>
     <li>
       <b>"Start the music. "</b>
