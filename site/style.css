@@ -21,7 +21,7 @@
   --font-heading: "Iowan Old Style", Palatino, Georgia, "DejaVu Serif", serif;
 }
 
-body { min-height: 100dvh; background: radial-gradient(ellipse at 40% 45%, #2c1640, #130a1c 75%) fixed }
+body { min-height: 100dvh; background: radial-gradient(ellipse at 40% 45%, #2c1640, #130a1c 75%) }
 
 .fair {
   /* The pictures are as large as they can be without pushing the controls off the screen. */

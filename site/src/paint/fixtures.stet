@@ -24,7 +24,11 @@ pub fn paint_ghosts(pen: Pen, camera: Camera, round: Round, story: Story) {
     if rival.route.ticks() < camera.tick() { continue }
     center = camera.fixture(rival.mount)
     disc(pen, center, F64(animal_reach), "rgb(26 15 36 / 0.45)")
-    faded(pen, 0.8, () => figure(pen, camera, rival.mount, figures.animal_of(rival.character)))
+    faded(
+      pen,
+      0.8,
+      () => figure(pen, camera, rival.mount, outline(figures.animal_of(rival.character))),
+    )
     dashed(pen, 220.0, () => hoop(pen, center, F64(animal_reach), rival.character.color, 70.0))
   }
 
@@ -39,24 +43,31 @@ fn animal(pen: Pen, camera: Camera, rival: Rival) {
   center = camera.fixture(rival.mount)
   disc(pen, center, F64(animal_reach), "rgb(26 15 36 / 0.6)")
   hoop(pen, center, F64(animal_reach), rival.character.color, 55.0)
-  figure(pen, camera, rival.mount, figures.animal_of(rival.character))
+  figure(pen, camera, rival.mount, outline(figures.animal_of(rival.character)))
+}
+
+// Reading a path is slow, so a figure that's painted many times is only outlined once.
+pub type Outline = (Path2D, Shape)
+
+pub fn outline(shapes: [Shape]) -> List<Outline> {
+  shapes.map(shape => (Path2D(shape.path), shape))
 }
 
 // A figure has its feet toward the axle, and faces the way that its ring turns.
-pub fn figure(pen: Pen, camera: Camera, fixture: Fixture, shapes: [Shape]) {
+pub fn figure(pen: Pen, camera: Camera, fixture: Fixture, outlines: [Outline]) {
   center = camera.fixture(fixture)
   facing = if camera.carousel.speed(fixture.ring) < 0 { -1.0 } else { 1.0 }
   brush.placed(pen, center, brush.bearing(center) + pi / 2.0, () => {
     pen.scale(facing * figure_scale, figure_scale)
     pen.translate(2, 7)
-    for shape in shapes {
+    for (path, shape) in outlines {
       if shape.width > 0.0 {
         pen.stroke_style = shape.color
         pen.line_width = shape.width
-        pen.stroke(Path2D(shape.path))
+        pen.stroke(path)
       } else {
         pen.fill_style = shape.color
-        pen.fill(Path2D(shape.path))
+        pen.fill(path)
       }
     }
   })

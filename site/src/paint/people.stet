@@ -24,7 +24,7 @@ fn person(pen: Pen, camera: Camera, round: Round, track: Track, name: Str, color
   center = camera.follow(tick => track.at(tick))
   if track.seat is some(seat) and seat.since <= camera.tick() {
     shapes = figures.rider("#1a0f24", bulk: 8.0) + figures.rider(color, bulk: 3.0)
-    fixtures.figure(pen, camera, round.rivals[seat.animal].mount, shapes)
+    fixtures.figure(pen, camera, round.rivals[seat.animal].mount, fixtures.outline(shapes))
     name_tag(pen, center, name, color, 1280.0)
   } else {
     brush.placed(pen, center, heading(camera, track), () => body(pen, color, swing(camera, track)))

@@ -84,11 +84,11 @@ fn lights(pen: Pen, radius: F64, count: Int) {
 // These fill the stalls that aren't near one of the round's empty animals.
 fn taken_horses(pen: Pen, camera: Camera, round: Round, ring: Ring) {
   colors = deck_of(ring)
-  shapes = figures.taken_horse(colors.horses)
+  horse = fixtures.outline(figures.taken_horse(colors.horses))
   for stall in 0..colors.stalls {
     home = Spot { radius: ring.lane, angle: stall * full_turn / colors.stalls }
     if round.rivals.any(rival => rival.mount.home.distance_to(home) < 2100) { continue }
-    fixtures.figure(pen, camera, Fixture { ring, home }, shapes)
+    fixtures.figure(pen, camera, Fixture { ring, home }, horse)
   }
 }
 
