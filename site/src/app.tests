@@ -54,3 +54,10 @@ test "the page fits a phone and a tablet" {
     expect not tab.overflows_horizontally(test_tabs.css("html"))
   }
 }
+
+test "nothing breaks under random presses" {
+  set_time_limit(120s)
+  tab = open_fair()
+  draw(tab, [at(3250, 90)])
+  tab.run_random_steps(40)
+}

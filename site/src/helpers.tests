@@ -11,8 +11,8 @@ import ./rules/story { Story }
 // On this carousel, a line that goes straight in meets no pole, which would delay it.
 pub const seed = 12
 
-pub fn open_fair() -> BrowserTab {
-  tab = open_tab("/?carousel={seed}")
+pub fn open_fair(carousel: Int = seed) -> BrowserTab {
+  tab = open_tab("/?carousel={carousel}")
   tab.set_frame_rate(4)
   wait(500ms)
   tab

@@ -1,7 +1,8 @@
-import test_tabs { BrowserTab, wait }
+import test_tabs { BrowserTab, css, wait }
 import ./helpers {
   color_at, draw, first_deal, open_fair, play_music, players_hat, pole_red, text_of, trace,
 }
+import ./rules/game { Game }
 import ./rules/samples { at }
 import ./rules/spot { Point }
 
@@ -75,4 +76,53 @@ test "the line can't be changed while the music plays, which waits for a hidden 
   tab.show()
   wait(1s)
   expect tab.is_visible("The music is playing…")
+}
+
+test "a brass ring's ghost is where the ring will be at the line's tip" {
+  tab = open_fair()
+  round = first_deal().round
+  center = round.brass[0].home.turned(round.carousel.speed(round.brass[0].ring) * 60)
+  (x, y) = helpers.pixel(tab, "#above", (center.point() + Point { x: 310.0 }).spot())
+  expect tab.color_at(css("#above"), x, y).g < 120
+  draw(tab, [at(3250, 90)])
+
+  // A ghost is gold, with a little of the boards showing through.
+  ghost = tab.color_at(css("#above"), x, y)
+  expect ghost.r > 225 and ghost.g > 175 and ghost.b < 80
+}
+
+test "the timeline pins each walker where their line ends" {
+  tab = open_fair()
+  round = first_deal().round
+  draw(tab, [at(3250, 90)])
+  track = tab.bounding_box(css(".pins.below"))
+  ticks = round.rivals.map(rival => rival.route.spots.size - 1) + [60]
+  for i, pin in tab.bounding_boxes(css(".pins span")) {
+    along = (pin.x + pin.width / 2.0 - track.x) / track.width
+    expect (along * F64(round.music)).is_near(F64(ticks[i]), 0.4)
+  }
+}
+
+test "a pole holds the player up in both views, and costs points" {
+  set_time_limit(120s)
+  tab = open_fair(carousel: 7)
+  draw(tab, [at(3250, 90)])
+  play_music(tab)
+  expect text_of(tab, ".receipt li") == "A seat 100 | 1 pole -30 | This round 70"
+
+  // After 21 ticks on the floor, the player has taken only 57 steps by tick 78.
+  tab.type("Time", "78")
+  speed = Game(7).deal.round.carousel.inner
+  expect color_at(tab, "#above", at(3600, 90)) == players_hat
+  expect color_at(tab, "#riding", at(3600, 90), turn: -speed * 78) == players_hat
+}
+
+test "starting the music in the middle of a stroke ends the stroke" {
+  tab = open_fair()
+  helpers.point_at(tab, at(6250, 90))
+  tab.pointer_down()
+  tab.press("g")
+  helpers.point_at(tab, at(3250, 90))
+  tab.pointer_up()
+  expect tab.is_visible("The music is playing…") and text_of(tab, "#line-time") == "1.00 s"
 }
