@@ -3,14 +3,12 @@
 @palette { color: #ffc93c }
 
 /* It's always night at the fair, whatever the device prefers. */
-:root, .dark {
+:root:has(.dark), .dark {
   color-scheme: dark;
   --background: #170d21;
   --foreground: #fff6e0;
   --card: #251633;
   --popover: #251633;
-  --sidebar: #251633;
-  --primary-text: #ffc93c;
   --muted: #33204a;
   --accent: #33204a;
   --secondary: #33204a;
@@ -128,6 +126,8 @@ dialog h2 { margin-bottom: 0.8rem; color: var(--gold); font-size: 1.4rem }
 .scorecard h2, .scorecard > p { text-align: center }
 .scorecard > p { color: var(--muted-foreground) }
 .scorecard > .row { justify-content: center }
+.scorecard table { width: 100%; min-width: 0 !important; table-layout: auto }
+.scorecard :is(col, th, td) { width: auto !important; min-width: 0; padding-inline: 0.4rem !important }
 .parade { display: flex; justify-content: center; gap: 0.5rem }
 .parade svg { width: 17% }
 

@@ -37,7 +37,7 @@ test "the help opens and closes, and keeps the keys from the game" {
   tab.click("How to play")
   tab.press("w")
   tab.click("Back to the fair")
-  expect not tab.is_visible("Back to the fair") and text_of(tab, "#line-time") == "0.00 s"
+  expect not tab.is_visible("Back to the fair") and text_of(tab, "#line-time") == "0.00s"
 }
 
 test "muting outlasts a reload" {

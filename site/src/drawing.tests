@@ -11,25 +11,25 @@ test "a drag draws a line from the player, and says how long it takes" {
   tab = open_fair()
   expect color_at(tab, "#above", at(7500, 90)) != line_cream
   draw(tab, [at(9300, 90), at(4750, 90)])
-  expect text_of(tab, "#line-time") == "1.50 s"
+  expect text_of(tab, "#line-time") == "1.50s"
   expect color_at(tab, "#above", at(7500, 90)) == line_cream
 
   point_at(tab, at(3000, 20))
-  expect text_of(tab, "#line-time") == "1.50 s"
+  expect text_of(tab, "#line-time") == "1.50s"
 }
 
 test "a click extends the line, and a press on it cuts it there" {
   tab = open_fair()
   draw(tab, [at(3250, 90)])
-  expect text_of(tab, "#line-time") == "2.00 s"
+  expect text_of(tab, "#line-time") == "2.00s"
   draw(tab, [at(6300, 90)])
-  expect text_of(tab, "#line-time") == "1.00 s"
+  expect text_of(tab, "#line-time") == "1.00s"
 }
 
 test "dragging back along the line rubs it out" {
   tab = open_fair()
   draw(tab, [at(9300, 90), at(4750, 90), at(5700, 90)])
-  expect text_of(tab, "#line-time") == "1.20 s"
+  expect text_of(tab, "#line-time") == "1.20s"
 }
 
 test "Undo takes back a stroke, or a Clear" {
@@ -38,12 +38,12 @@ test "Undo takes back a stroke, or a Clear" {
   draw(tab, [at(6250, 90)])
   draw(tab, [at(6300, 90), at(5000, 90), at(3250, 90)])
   tab.click("Clear")
-  for time in ["0.00 s", "2.00 s", "1.00 s"] {
+  for time in ["0.00s", "2.00s", "1.00s"] {
     expect text_of(tab, "#line-time") == time
     tab.click("Undo")
   }
 
-  expect text_of(tab, "#line-time") == "0.00 s" and tab.is_disabled("Undo")
+  expect text_of(tab, "#line-time") == "0.00s" and tab.is_disabled("Undo")
 }
 
 test "a second finger is ignored, and an interrupted touch leaves no mark" {
@@ -53,26 +53,26 @@ test "a second finger is ignored, and an interrupted touch leaves no mark" {
   tab.finger_down(css("#above"), x + 90.0, y, finger: 2)
   tab.finger_move(css("#above"), x + 120.0, y, finger: 2)
   tab.finger_up(finger: 2)
-  expect text_of(tab, "#line-time") == "1.00 s"
+  expect text_of(tab, "#line-time") == "1.00s"
   tab.cancel_touch()
-  expect text_of(tab, "#line-time") == "0.00 s" and tab.is_disabled("Undo")
+  expect text_of(tab, "#line-time") == "0.00s" and tab.is_disabled("Undo")
 }
 
 test "Wait adds time but no distance, and taking hold of the tip again keeps it" {
   tab = open_fair()
   draw(tab, [at(6250, 90)])
-  tab.click("Wait 0.2 s")
+  tab.click("Wait 0.2s")
   tab.press("w")
-  expect text_of(tab, "#line-time") == "1.40 s"
+  expect text_of(tab, "#line-time") == "1.40s"
   draw(tab, [at(6500, 90), at(6450, 90), at(3250, 90)])
-  expect text_of(tab, "#line-time") == "2.40 s"
+  expect text_of(tab, "#line-time") == "2.40s"
 }
 
 test "a line can't outlast the music" {
   tab = open_fair()
   draw(tab, [at(9000, 0), at(9000, 270), at(9000, 180)])
   expect text_of(tab, "#line-time") == text_of(tab, "#music")
-  expect tab.is_disabled("Wait 0.2 s")
+  expect tab.is_disabled("Wait 0.2s")
 }
 
 test "a round can be played by keyboard" {
@@ -84,12 +84,12 @@ test "a round can be played by keyboard" {
 
   // Six turns of 15° to the right leave the line heading east, 7.7 m below the axle.
   for _ in 0..5 { tab.press("up") }
-  expect text_of(tab, "#line-time") == "1.30 s"
+  expect text_of(tab, "#line-time") == "1.30s"
   expect color_at(tab, "#above", at(8200, 70)) == line_cream
 
   tab.press("1")
   expect text_of(tab, "[aria-selected=true]") == "Inner"
   tab.press("g")
   tab.press("c")
-  expect tab.is_visible("The music is playing…") and text_of(tab, "#line-time") == "1.30 s"
+  expect tab.is_visible("The music is playing…") and text_of(tab, "#line-time") == "1.30s"
 }

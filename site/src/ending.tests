@@ -24,6 +24,11 @@ test "five perfect dashes win the game, and the best score is kept" {
   }
 
   expect tab.count(css("tbody tr")) == 5
+  tab.resize(390, 800)
+  card = tab.bounding_box(css("dialog"))
+  points = tab.bounding_box(css("th", text: "Points"))
+  expect points.x + points.width < card.x + card.width
+
   tab.click("Copy a challenge")
   copied = tab.copied() else ""
   expect copied.starts_with("I scored 2,000 at") and copied.ends_with("/?carousel=12")
@@ -52,7 +57,7 @@ test "three losses end the game, without harming the best score" {
   tab.click("See your scorecard")
   tab.click("Same carousel")
   expect tab.name_of(css(".tickets")) == "3 left" and text_of(tab, ".seats li") == seats
-  expect text_of(tab, "#line-time") == "0.00 s"
+  expect text_of(tab, "#line-time") == "0.00s"
 }
 
 test "an address with a bad carousel number still gives a game" {

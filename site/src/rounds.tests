@@ -13,7 +13,7 @@ test "a win is scored, and the next round has a seat fewer and a fresh line" {
   expect text_of(tab, "#round") == "1 of 5" and text_of(tab, "#score") == "0"
   expect tab.texts(css(".seats li")) == first_deal().round.rivals.map(rival => {
     seconds = (F64(rival.route.spots.size - 1) / 30.0).to_fixed(2)
-    "{rival.character.animal.title} {rival.character.title} due at {seconds} s"
+    "{rival.character.animal.title} {rival.character.title} due at {seconds}s"
   })
 
   trace(tab, first_deal().perfect_dash)
@@ -24,7 +24,7 @@ test "a win is scored, and the next round has a seat fewer and a fresh line" {
 
   tab.double_click("Next round")
   expect text_of(tab, "#round") == "2 of 5" and tab.count(css(".seats li")) == 4
-  expect text_of(tab, "#line-time") == "0.00 s" and tab.is_disabled("Undo")
+  expect text_of(tab, "#line-time") == "0.00s" and tab.is_disabled("Undo")
 }
 
 test "a loss costs a ticket, and keeps the line so that it can be mended" {
@@ -38,7 +38,7 @@ test "a loss costs a ticket, and keeps the line so that it can be mended" {
   tab.type("Time", "{first_deal().round.music}")
   tab.click("Try again")
   expect text_of(tab, "#round") == "1 of 5" and tab.name_of(css(".tickets")) == "2 left"
-  expect text_of(tab, "#line-time") == "0.20 s"
+  expect text_of(tab, "#line-time") == "0.20s"
 }
 
 test "a double click on Try again doesn't spend another ticket" {

@@ -16,7 +16,7 @@ test "the slider shows the same moment in both views" {
   draw(tab, [at(3250, 90)])
   tab.click("Middle")
   tab.type("Time", "42")
-  expect text_of(tab, "#clock") == "1.40 s"
+  expect text_of(tab, "#clock") == "1.40s"
   expect color_at(tab, "#above", at(5100, 90)) == players_hat
   expect color_at(tab, "#riding", at(5100, 90), turn: -round.carousel.middle * 42) == players_hat
 
@@ -32,7 +32,7 @@ test "drawing goes back to the still picture" {
   tab = open_fair()
   tab.type("Time", "42")
   draw(tab, [at(3250, 90)])
-  expect text_of(tab, "#clock") == "0.00 s"
+  expect text_of(tab, "#clock") == "0.00s"
 }
 
 test "the perfect dash can be drawn by hand" {
@@ -68,7 +68,7 @@ test "the line can't be changed while the music plays, which waits for a hidden 
   draw(tab, [at(6250, 90)])
   tab.click("Start the music")
   draw(tab, [at(3250, 90)])
-  expect text_of(tab, "#line-time") == "1.00 s"
+  expect text_of(tab, "#line-time") == "1.00s"
   expect tab.is_disabled("Undo") and tab.is_disabled("Clear") and tab.is_disabled("Time")
 
   tab.hide()
@@ -124,5 +124,5 @@ test "starting the music in the middle of a stroke ends the stroke" {
   tab.press("g")
   helpers.point_at(tab, at(3250, 90))
   tab.pointer_up()
-  expect tab.is_visible("The music is playing…") and text_of(tab, "#line-time") == "1.00 s"
+  expect tab.is_visible("The music is playing…") and text_of(tab, "#line-time") == "1.00s"
 }

@@ -4,12 +4,11 @@ fn ending_of(degrees: Int, arrival: Tick) -> Text {
   ending(duel(degrees), Story.of(duel(degrees), walk_in(degrees, arrival)))
 }
 
-expect ending_of(60, 60) == "You reach the Unicorn at 2.00 s, 1.00 s before Zita."
+expect ending_of(60, 60) == "You reach the Unicorn at 2.00s, 1.00s before Zita."
 
-expect ending_of(90, 90)
-  == "You reach the Unicorn at 3.00 s, just as Zita does, and ties go to you."
+expect ending_of(90, 90) == "You reach the Unicorn at 3.00s, just as Zita does, and ties go to you."
 
-expect ending_of(90, 91) == "You reach the Unicorn at 3.03 s, 0.03 s after Zita."
+expect ending_of(90, 91) == "You reach the Unicorn at 3.03s, 0.03s after Zita."
 expect ending_of(270, 60) == "No empty animal comes by while you stand at the end of your line."
 
 test "the tally counts rings and poles" {

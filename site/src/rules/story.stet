@@ -75,4 +75,4 @@ pub fn Story.with_plan(self, route: Route) -> Story {
 }
 
 // There are two decimals, so that no two ticks look like a tie.
-pub fn in_seconds(ticks: Int) -> Text { "{(F64(ticks) / F64(ticks_per_second)).to_fixed(2)} s" }
+pub fn in_seconds(ticks: Int) -> Text { "{(F64(ticks) / F64(ticks_per_second)).to_fixed(2)}s" }

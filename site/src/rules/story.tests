@@ -1,6 +1,6 @@
 import ./samples { at, duel, on_outer, walk_in }
 
-expect in_seconds(45) == "1.50 s" and in_seconds(46) == "1.53 s"
+expect in_seconds(45) == "1.50s" and in_seconds(46) == "1.53s"
 
 test "a plan follows the line, and doesn't say how it ends" {
   round = Round { ..duel(60), poles: [on_outer(10)], brass: [on_outer(25)] }

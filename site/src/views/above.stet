@@ -59,7 +59,7 @@ view Tools() {
       disabled={not sketch.can_extend}
       on.click={sketch.wait()}
     >
-      <Icon name={icons.hourglass}/>"Wait 0.2 s"
+      <Icon name={icons.hourglass}/>"Wait 0.2s"
     </button>
     <button class="ghost small" disabled={not sketch.can_undo} on.click={sketch.undo_last()}>
       <Icon name={icons.undo_2}/>"Undo"

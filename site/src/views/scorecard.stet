@@ -11,12 +11,12 @@ import ../state/progress
 import ../state/session
 import ./seats { Portrait }
 
-pub data Line { round: Int, animal: Text, out: Text, brass: Text, points: Int }
+pub data Line { round: Text, animal: Text, out: Text, brass: Text, points: Int }
 pub Line is fields.Fields
 
 fn lines_for(wins: [Win]) -> List<Line> {
   List.filled_by(wins.size, i => Line {
-    round: i + 1,
+    round: "{i + 1}",
     animal: wins[i].robbed.animal.title,
     out: wins[i].left_standing.title,
     brass: "{wins[i].score.brass} of {brass_per_round}",
@@ -67,7 +67,7 @@ view Rounds(wins: List<Win>) {
     data_table.column("brass", "Brass", sortable: false),
     data_table.column("points", "Points", sortable: false, numeric: true),
   ]
-  live table = data_table.table(lines_for(wins), line => "{line.round}", @columns, is_paged: false)
+  live table = data_table.table(lines_for(wins), line => line.round, @columns, is_paged: false)
 
   <data_table.Table
     table={@table}
