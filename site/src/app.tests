@@ -61,3 +61,18 @@ test "nothing breaks under random presses" {
   draw(tab, [at(3250, 90)])
   tab.run_random_steps(40)
 }
+
+test "each rival's bent line ends on their animal, and they walk it in both views" {
+  tab = open_fair()
+  round = first_deal().round
+  for rival in round.rivals {
+    tab.click(rival.mount.ring.title)
+    tab.type("Time", "0")
+    expect color_at(tab, "#riding", rival.mount.home) == "#1a0f24"
+
+    tab.type("Time", "12")
+    turn = -round.carousel.speed(rival.mount.ring) * 12
+    expect color_at(tab, "#above", rival.route.spots[12]) == rival.character.color
+    expect color_at(tab, "#riding", rival.route.spots[12], turn: turn) == rival.character.color
+  }
+}

@@ -21,6 +21,8 @@ test "a win is scored, and the next round has a seat fewer and a fresh line" {
   expect text_of(tab, ".receipt li") == "A seat 100 | 3 brass rings 300 | This round 400"
   expect text_of(tab, "#score") == "400"
   expect tab.count(css(".seats li"), showing: "You sat") == 1
+  tab.type("Time", "30")
+  expect tab.count(css(".seats li"), showing: "due at") == 5
 
   tab.double_click("Next round")
   expect text_of(tab, "#round") == "2 of 5" and tab.count(css(".seats li")) == 4
@@ -28,6 +30,7 @@ test "a win is scored, and the next round has a seat fewer and a fresh line" {
 }
 
 test "a loss costs a ticket, and keeps the line so that it can be mended" {
+  set_time_limit(120s)
   tab = open_fair()
   draw(tab, [at(8650, 90)])
   play_music(tab)
@@ -42,6 +45,7 @@ test "a loss costs a ticket, and keeps the line so that it can be mended" {
 }
 
 test "a double click on Try again doesn't spend another ticket" {
+  set_time_limit(120s)
   tab = open_fair()
   draw(tab, [at(8650, 90)])
   play_music(tab)

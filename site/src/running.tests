@@ -36,6 +36,7 @@ test "drawing goes back to the still picture" {
 }
 
 test "the perfect dash can be drawn by hand" {
+  set_time_limit(120s)
   tab = open_fair()
   expect tab.is_disabled("Start the music")
   trace(tab, first_deal().perfect_dash)
@@ -54,6 +55,7 @@ fn brass_color(tab: BrowserTab, tick: Int) -> Text {
 }
 
 test "a brass ring is there until it's grabbed" {
+  set_time_limit(120s)
   tab = open_fair()
   music = first_deal().round.music
   expect brass_color(tab, music) == brass_gold

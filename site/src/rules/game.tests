@@ -1,5 +1,6 @@
+import ./round { Rival }
 import ./route { Route }
-import ./samples { duel, walk_in }
+import ./samples { duel, on_outer, walk_in }
 
 fn play_perfectly(edit game: Game) {
   game.settle(Story.of(game.deal.round, game.deal.perfect_dash))
@@ -53,4 +54,17 @@ test "the fortune teller is free in the first round, and then takes half of a ro
   }
 
   expect game.wins.map(win => win.score.points()) == [400, 200, 400]
+}
+
+test "the rival who's out is the one without a seat, who may not be the one that was robbed" {
+  var game = Game(7)
+  game.deal.round = duel(60)
+  game.deal.round.rivals.push(Rival {
+    character: :otto,
+    route: walk_in(120, 140),
+    mount: on_outer(340),
+  })
+
+  game.settle(Story.of(game.deal.round, walk_in(60, 20)))
+  expect game.wins[0].robbed == :zita and game.wins[0].left_standing == :otto
 }
