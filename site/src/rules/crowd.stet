@@ -2,6 +2,7 @@
 import ./carousel { Tick }
 import ./round { Round }
 import ./route { Route }
+import ./rulebook { has_rider, is_arriving, is_fair_to, is_riding, is_seated_fairly }
 import ./walker { Seat, Walker }
 
 // The player is first, and the rivals follow in the round's order.
@@ -10,7 +11,7 @@ pub type Crowd { pub readonly walkers: List<Walker> }
   // No animal has two riders.
   claim every i, a in @walkers {
     every j, b in @walkers {
-      if a.seat is some(seat) and b.rides(seat.animal) { i == j }
+      if a.seat is some(seat) and is_riding(b, seat.animal) { i == j }
     }
   }
 
@@ -21,7 +22,11 @@ pub fn Crowd.new(round: Round) -> Crowd {
 
 pub fn Crowd.player(self) -> Walker { @walkers[0] }
 
-pub fn Crowd.is_taken(self, animal: Int) -> Bool { @walkers.any(walker => walker.rides(animal)) }
+pub fn Crowd.is_taken(self, animal: Int) -> Bool {
+  claim result == has_rider(@walkers, animal)
+
+  @walkers.any(walker => walker.rides(animal))
+}
 
 // Riders go round with their animals, and the rest walk on. `route` is the player's.
 pub fn Crowd.move(edit self, route: Route, round: Round, tick: Tick) {
@@ -37,39 +42,37 @@ pub fn Crowd.move(edit self, route: Route, round: Round, tick: Tick) {
   }
 }
 
-// These are the rules of seating, for one tick that leads from `before` to `after`.
-pub spec fn is_seated_fairly(before: Crowd, after: Crowd, round: Round, tick: Tick) -> Bool {
-  after.walkers.size == before.walkers.size and every i, walker in after.walkers {
-    match (before.walkers[i].seat, walker.seat) {
-      // A rider is never unseated, so a later arrival gets nothing.
-      (some(seat), _) => walker.seat == seat
-      // A seat is only given to someone who has arrived at it.
-      (none, some(seat)) => seat.since == tick
-        and seat.animal < round.rivals.size
-        and walker.has_arrived(round.rivals[seat.animal].mount, round, tick)
-      // Nobody is left standing at an empty animal. Ties go to the player, who's only left
-      // standing at one that was taken at an earlier tick.
-      (none, none) => every animal, rival in round.rivals {
-        if walker.has_arrived(rival.mount, round, tick) {
-          if i == 0 { before.is_taken(animal) } else { after.is_taken(animal) }
-        }
-      }
-    }
-  }
-}
-
 pub fn Crowd.take_seats(edit self, round: Round, tick: Tick) {
-  claim is_seated_fairly(old self, self, round, tick)
+  claim is_seated_fairly(old @walkers, @walkers, round, tick)
 
   // The player chooses first, which is how they win a tie.
   for i in 0..@walkers.size {
+    invariant @walkers.size == old @walkers.size
+    invariant every later in i..@walkers.size { @walkers[later] == (old @walkers)[later] }
+    invariant every done in 0..i { is_fair_to(done, old @walkers, @walkers, round, tick) }
+
     if @walkers[i].seat is none and @empty_animal_for(@walkers[i], round, tick) is some(animal) {
+      spec earlier = @walkers
       @walkers[i].seat = Seat { animal, since: tick }
+      prove every taken in 0..round.rivals.size {
+        if has_rider(earlier, taken) { has_rider(@walkers, taken) }
+      }
+
+      prove is_fair_to(i, old @walkers, @walkers, round, tick)
     }
   }
 }
 
 fn Crowd.empty_animal_for(self, walker: Walker, round: Round, tick: Tick) -> Size? {
+  claim match result {
+    some(animal) => animal < round.rivals.size
+      and is_arriving(walker, round.rivals[animal].mount, round, tick)
+      and not has_rider(@walkers, animal)
+    none => every animal, rival in round.rivals {
+      if is_arriving(walker, rival.mount, round, tick) { has_rider(@walkers, animal) }
+    }
+  }
+
   for animal, rival in round.rivals {
     if walker.has_arrived(rival.mount, round, tick) and not @is_taken(animal) { return animal }
   }

@@ -1,8 +1,9 @@
 // Runs a round from the first note to the last.
 import ./carousel { Tick }
-import ./crowd { Crowd, is_seated_fairly }
+import ./crowd { Crowd }
 import ./round { Round, brass_reach }
 import ./route { Route }
+import ./rulebook { is_seated_fairly }
 import ./spot { Spot }
 import ./walker { Seat }
 
@@ -14,7 +15,7 @@ pub fn Ride.new(round: Round, route: Route) -> Ride {
   claim result.crowds.size == round.music + 1
   claim every walker in result.crowds[0].walkers { walker.seat is none }
   claim every tick in 1..=round.music {
-    is_seated_fairly(result.crowds[tick - 1], result.crowds[tick], round, tick)
+    is_seated_fairly(result.crowds[tick - 1].walkers, result.crowds[tick].walkers, round, tick)
   }
 
   var crowds: List<Crowd> = [Crowd(round)]
@@ -26,7 +27,7 @@ pub fn Ride.new(round: Round, route: Route) -> Ride {
 }
 
 fn next_crowd(before: Crowd, route: Route, round: Round, tick: Tick) -> Crowd {
-  claim is_seated_fairly(before, result, round, tick)
+  claim is_seated_fairly(before.walkers, result.walkers, round, tick)
 
   var crowd = before
   crowd.move(route, round, tick)

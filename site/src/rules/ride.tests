@@ -56,3 +56,9 @@ test "a brass ring is grabbed where it is at that moment" {
   round = Round { ..duel(60), brass: [on_outer(60), on_outer(25)] }
   expect Ride(round, walk_in(60, 20)).grabs(round) == [none, some(30)]
 }
+
+test "an animal is in reach from a meter away, and no farther" {
+  (radius, expected) = each((8300, seat(0, 60)), (8301, none))
+  round = Round { ..duel(60), start: at(radius, 60) }
+  expect Ride(round, Route(round.start)).player_seat() == expected
+}

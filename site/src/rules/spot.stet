@@ -20,6 +20,8 @@ pub Point is vector
 pub fn radians(angle: Int) -> F64 { F64(angle) * tau / F64(full_turn) }
 
 pub fn Spot.turned(self, turn: Int) -> Spot {
+  claim result.radius == @radius and (@angle + turn - result.angle) % full_turn == 0
+
   Spot { radius: @radius, angle: (@angle + turn).floor_mod(full_turn) }
 }
 

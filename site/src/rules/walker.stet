@@ -2,6 +2,7 @@
 import ./carousel { Fixture, Tick, longest_tune }
 import ./round { Round, animal_reach, pole_reach }
 import ./route { Route }
+import ./rulebook { is_arriving }
 import ./spot { Spot }
 
 // Someone who's hit by a pole loses this many ticks.
@@ -48,6 +49,8 @@ pub fn Walker.walk(edit self, route: Route, round: Round, tick: Tick) {
 // Walking past an animal isn't arriving at it. You have to be standing at the end of your line,
 // except as the music stops, when being beside it is enough.
 pub fn Walker.has_arrived(self, mount: Fixture, round: Round, tick: Tick) -> Bool {
+  claim result == is_arriving(self, mount, round, tick)
+
   is_ready = (@is_at_tip and @daze == 0) or tick == round.music
   is_ready and round.carousel.is_within(animal_reach, @spot, mount, tick)
 }
