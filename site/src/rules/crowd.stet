@@ -2,7 +2,9 @@
 import ./carousel { Tick }
 import ./round { Round }
 import ./route { Route }
-import ./rulebook { has_rider, is_arriving, is_fair_to, is_riding, is_seated_fairly }
+import ./rulebook {
+  has_rider, is_arriving, is_fair_to, is_lined_up, is_moved, is_riding, is_seated_fairly,
+}
 import ./walker { Seat, Walker }
 
 // The player is first, and the rivals follow in the round's order.
@@ -16,6 +18,8 @@ pub type Crowd { pub readonly walkers: List<Walker> }
   }
 
 pub fn Crowd.new(round: Round) -> Crowd {
+  claim is_lined_up(result.walkers, round)
+
   rivals = round.rivals.map(rival => Walker { spot: rival.route.start() })
   Crowd { walkers: [Walker { spot: round.start }] + rivals }
 }
@@ -30,7 +34,9 @@ pub fn Crowd.is_taken(self, animal: Int) -> Bool {
 
 // Riders go round with their animals, and the rest walk on. `route` is the player's.
 pub fn Crowd.move(edit self, route: Route, round: Round, tick: Tick) {
-  claim @walkers.size == old @walkers.size
+  proved require @walkers.size == round.rivals.size + 1
+
+  claim is_moved(old @walkers, @walkers, route, round, tick)
   claim every i, walker in @walkers { walker.seat == (old @walkers)[i].seat }
 
   for i, edit walker in @walkers {
@@ -44,6 +50,7 @@ pub fn Crowd.move(edit self, route: Route, round: Round, tick: Tick) {
 
 pub fn Crowd.take_seats(edit self, round: Round, tick: Tick) {
   claim is_seated_fairly(old @walkers, @walkers, round, tick)
+  claim every i, walker in @walkers { walker == Walker { ..(old @walkers)[i], seat: walker.seat } }
 
   // The player chooses first, which is how they win a tie.
   for i in 0..@walkers.size {

@@ -3,7 +3,7 @@ import ./carousel { Tick }
 import ./crowd { Crowd }
 import ./round { Round, brass_reach }
 import ./route { Route }
-import ./rulebook { is_seated_fairly }
+import ./rulebook { is_lined_up, is_moved, is_seated_fairly }
 import ./spot { Spot }
 import ./walker { Seat }
 
@@ -13,7 +13,11 @@ pub type Ride { pub readonly crowds: List<Crowd> }
 
 pub fn Ride.new(round: Round, route: Route) -> Ride {
   claim result.crowds.size == round.music + 1
-  claim every walker in result.crowds[0].walkers { walker.seat is none }
+  claim is_lined_up(result.crowds[0].walkers, round)
+  claim every tick in 1..=round.music {
+    is_moved(result.crowds[tick - 1].walkers, result.crowds[tick].walkers, route, round, tick)
+  }
+
   claim every tick in 1..=round.music {
     is_seated_fairly(result.crowds[tick - 1].walkers, result.crowds[tick].walkers, round, tick)
   }
@@ -27,6 +31,9 @@ pub fn Ride.new(round: Round, route: Route) -> Ride {
 }
 
 fn next_crowd(before: Crowd, route: Route, round: Round, tick: Tick) -> Crowd {
+  proved require before.walkers.size == round.rivals.size + 1
+
+  claim is_moved(before.walkers, result.walkers, route, round, tick)
   claim is_seated_fairly(before.walkers, result.walkers, round, tick)
 
   var crowd = before

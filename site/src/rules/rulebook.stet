@@ -2,13 +2,76 @@
 // runs a round, and call none of its helpers, so that one slip can't change both. All that they
 // share with it is the geometry of a Spot, the rings' speeds and the constants.
 import ./carousel { Fixture, Tick }
-import ./round { Round, animal_reach }
+import ./round { Round, animal_reach, pole_reach }
+import ./route { Route }
 import ./spot { Spot }
-import ./walker { Walker }
+import ./walker { Walker, daze_ticks }
 
 // A fixture has been carried round by its own ring, once for every tick so far.
 pub spec fn whereabouts(fixture: Fixture, round: Round, tick: Tick) -> Spot {
   fixture.home.turned(round.carousel.speed(fixture.ring) * tick)
+}
+
+pub spec fn touches_pole(spot: Spot, round: Round, tick: Tick) -> Bool {
+  any pole in round.poles {
+    spot.distance_to(whereabouts(pole, round, tick)) <= pole_reach
+  }
+}
+
+// Walker 0 is the player, whose line is `route`, and the rivals follow in the round's order.
+pub spec fn line_of(i: Int, route: Route, round: Round) -> [Spot] {
+  if i == 0 { route.spots } else { round.rivals[i - 1].route.spots }
+}
+
+// Everyone begins on their feet at their own start, and nobody has a seat.
+pub spec fn is_lined_up(walkers: [Walker], round: Round) -> Bool {
+  walkers.size == round.rivals.size + 1 and every i, walker in walkers {
+    walker.spot == (if i == 0 { round.start } else { round.rivals[i - 1].route.spots[0] })
+      and walker.steps == 0
+      and not walker.is_at_tip
+      and walker.daze == 0
+      and walker.seat is none
+  }
+}
+
+// One tick on foot. Someone who's on the floor stays there. Anyone else takes the next step of
+// their line, if it has one, and is floored exactly if a pole is there at this tick.
+pub spec fn is_walked(
+  before: Walker,
+  after: Walker,
+  line: [Spot],
+  round: Round,
+  tick: Tick,
+) -> Bool {
+  if before.daze > 0 {
+    after.daze == before.daze - 1
+      and after.steps == before.steps
+      and after.spot == before.spot
+      and after.is_at_tip == before.is_at_tip
+  } else {
+    after.steps == (if before.steps + 1 < line.size { before.steps + 1 } else { line.size - 1 })
+      and after.spot == line[after.steps]
+      and after.is_at_tip == (after.steps == line.size - 1)
+      and after.daze == (if touches_pole(after.spot, round, tick) { daze_ticks } else { 0 })
+  }
+}
+
+// One tick for everyone. A rider is wherever their animal is, and the rest walk their own lines.
+pub spec fn is_moved(
+  before: [Walker],
+  after: [Walker],
+  route: Route,
+  round: Round,
+  tick: Tick,
+) -> Bool {
+  after.size == before.size and after.size == round.rivals.size + 1 and every i in 0..after.size {
+    match before[i].seat {
+      some(seat) => seat.animal < round.rivals.size
+        and after[i].spot == whereabouts(round.rivals[seat.animal].mount, round, tick)
+        and after[i].daze == before[i].daze
+      none => is_walked(before[i], after[i], line_of(i, route, round), round, tick)
+    }
+  }
 }
 
 // Someone arrives at an animal by having it in reach, either while they stand at the end of their

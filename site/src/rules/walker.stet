@@ -2,7 +2,7 @@
 import ./carousel { Fixture, Tick, longest_tune }
 import ./round { Round, animal_reach, pole_reach }
 import ./route { Route }
-import ./rulebook { is_arriving }
+import ./rulebook { is_arriving, is_walked }
 import ./spot { Spot }
 
 // Someone who's hit by a pole loses this many ticks.
@@ -26,13 +26,7 @@ pub fn Walker.rides(self, animal: Int) -> Bool { @seat is some(seat) and seat.an
 
 // Takes a step, unless dazed, and then meets the poles where they are at this tick.
 pub fn Walker.walk(edit self, route: Route, round: Round, tick: Tick) {
-  claim if old @daze == 0 {
-    @is_just_hit() == any pole in round.poles {
-      @spot.distance_to(pole.home.turned(round.carousel.speed(pole.ring) * tick)) <= pole_reach
-    }
-  }
-
-  claim if old @daze > 0 { @spot == old @spot and @daze == old @daze - 1 }
+  claim is_walked(old self, self, route.spots, round, tick)
   claim @seat == old @seat
 
   if @daze > 0 {
