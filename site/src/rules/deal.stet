@@ -7,6 +7,7 @@ import ./curve
 import ./ride { Ride }
 import ./round { Rival, Round, animal_reach, pole_reach }
 import ./route { Route }
+import ./rulebook { has_clear_run, is_well_laid }
 import ./spot { Spot, full_turn }
 
 pub const brass_per_round = 3
@@ -29,6 +30,8 @@ pub data Deal { round: Round, perfect_dash: Route }
 pub fn deal(seed: Int, level: Level, characters: [Character]) -> Deal {
   require not characters.is_empty()
 
+  claim is_well_laid(result.round)
+
   var rng = random.stream(seed, level)
   loop {
     if propose(edit rng, level, characters) is some(found) and found.is_sound() { return found }
@@ -37,13 +40,38 @@ pub fn deal(seed: Int, level: Level, characters: [Character]) -> Deal {
 
 // The perfect dash really is perfect, and each rival who's left alone gets their own animal.
 fn Deal.is_sound(self) -> Bool {
+  claim if result { is_well_laid(@round) }
+
   ride = Ride(@round, @perfect_dash)
   if ride.player_seat() is none or not ride.bumps().is_empty() { return false }
   if ride.grabs(@round).has(none) { return false }
 
   undisturbed = Ride(@round, Route(@round.start))
   for i in 0..@round.rivals.size {
-    if not undisturbed.last().walkers[i + 1].rides(i) { return false }
+    if not is_run_clear(@round, i) or not undisturbed.last().walkers[i + 1].rides(i) {
+      return false
+    }
+  }
+
+  true
+}
+
+// This is what leaves no animal empty, whatever the player does.
+fn is_run_clear(round: Round, rival: Int) -> Bool {
+  require 0 <= rival < round.rivals.size
+
+  claim result == has_clear_run(rival, round)
+
+  route = round.rivals[rival].route
+  due = route.ticks()
+  if not 1 <= due <= round.music { return false }
+  for tick in 1..=due {
+    if round.is_on_pole(route.after(tick), tick) { return false }
+  }
+
+  for animal, other in round.rivals {
+    is_in_reach = round.carousel.is_within(animal_reach, route.tip(), other.mount, due)
+    if is_in_reach != (animal == rival) { return false }
   }
 
   true

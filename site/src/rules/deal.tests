@@ -1,4 +1,4 @@
-import ./spot { Angle }
+import ./samples { Move, drawn, duel, on_outer }
 
 // Any of the rivals may be the ones who are left.
 fn survivors(seed: Int, level: Level) -> List<Character> {
@@ -29,20 +29,39 @@ test "a seed always deals the same round, and another seed deals another" {
   expect deal(7, 0, Character.all) != deal(8, 0, Character.all)
 }
 
+// People send each other links, so a change that deals a carousel differently has to be meant.
+test "carousel 12 is dealt as it always has been" {
+  first = deal(12, 0, Character.all).round
+  expect first.carousel == Carousel { inner: -190, middle: 117, outer: -61 }
+  expect first.rivals.map(rival => rival.route.ticks()) == [131, 137, 154, 175, 186]
+  expect first.poles.last()?.home == Spot { radius: 7742, angle: 2141 }
+
+  last = deal(12, 4, [:bruno]).round
+  expect last.carousel == Carousel { inner: 290, middle: -190, outer: 104 } and last.music == 210
+  expect last.poles.last()?.home == Spot { radius: 7405, angle: 30_104 }
+}
+
 test "whatever the player draws, every animal ends up with exactly one rider" (
   seed: u32,
   level: Level,
-  corners: List<(Ring, Angle)>,
+  moves: List<Move>,
 ) {
   set_time_limit(120s)
   round = deal(seed, level, survivors(seed, level)).round
-  var route = Route(round.start)
-  for (ring, angle) in corners[..min(corners.size, 2)] {
-    route.head_for(Spot { radius: ring.lane, angle }.turned(round.start.angle), round.music)
-  }
-
-  ride = Ride(round, route)
+  ride = Ride(round, drawn(round, moves))
   for animal in 0..round.rivals.size {
-    expect ride.last().walkers.count(walker => walker.rides(animal)) == 1
+    expect ride.last().walkers.count(walker => walker.seat?.animal == animal) == 1
   }
+}
+
+test "a run isn't clear if a pole, the music or another animal could keep a rival from theirs" {
+  zita = duel(60).rivals[0]
+  expect is_run_clear(duel(60), 0)
+  expect not is_run_clear(Round { ..duel(60), poles: [on_outer(1)] }, 0)
+  expect not is_run_clear(Round { ..duel(60), music: 89 }, 0)
+  expect not is_run_clear(Round { ..duel(60), rivals: [Rival { ..zita, mount: on_outer(8) }] }, 0)
+  expect not is_run_clear(
+    Round { ..duel(60), rivals: [Rival { ..zita, mount: on_outer(7) }, zita] },
+    1,
+  )
 }

@@ -3,7 +3,7 @@ import ./carousel { Tick }
 import ./crowd { Crowd }
 import ./round { Round, brass_reach }
 import ./route { Route }
-import ./rulebook { is_lined_up, is_moved, is_seated_fairly }
+import ./rulebook { is_moved, is_played, is_seated_fairly }
 import ./spot { Spot }
 import ./walker { Seat }
 
@@ -12,15 +12,7 @@ pub type Ride { pub readonly crowds: List<Crowd> }
   claim @crowds.size >= 1
 
 pub fn Ride.new(round: Round, route: Route) -> Ride {
-  claim result.crowds.size == round.music + 1
-  claim is_lined_up(result.crowds[0].walkers, round)
-  claim every tick in 1..=round.music {
-    is_moved(result.crowds[tick - 1].walkers, result.crowds[tick].walkers, route, round, tick)
-  }
-
-  claim every tick in 1..=round.music {
-    is_seated_fairly(result.crowds[tick - 1].walkers, result.crowds[tick].walkers, round, tick)
-  }
+  claim is_played(result.crowds, route, round)
 
   var crowds: List<Crowd> = [Crowd(round)]
   for tick in 1..=round.music {

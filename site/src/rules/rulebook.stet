@@ -2,6 +2,7 @@
 // runs a round, and call none of its helpers, so that one slip can't change both. All that they
 // share with it is the geometry of a Spot, the rings' speeds and the constants.
 import ./carousel { Fixture, Tick }
+import ./crowd { Crowd }
 import ./round { Round, animal_reach, pole_reach }
 import ./route { Route }
 import ./spot { Spot }
@@ -117,4 +118,31 @@ pub spec fn is_fair_to(
       }
     }
   }
+}
+
+// A whole round, with a crowd for each tick from 0 until the music stops.
+pub spec fn is_played(crowds: [Crowd], route: Route, round: Round) -> Bool {
+  crowds.size == round.music + 1
+    and is_lined_up(crowds[0].walkers, round)
+    and every tick in 1..=round.music {
+      is_moved(crowds[tick - 1].walkers, crowds[tick].walkers, route, round, tick)
+        and is_seated_fairly(crowds[tick - 1].walkers, crowds[tick].walkers, round, tick)
+    }
+}
+
+// Nothing can keep this rival from their animal. Their line misses every pole, and ends before the
+// music does, with their own animal in reach and no other.
+pub spec fn has_clear_run(rival: Int, round: Round) -> Bool {
+  line = round.rivals[rival].route.spots
+  due = line.size - 1
+  1 <= due <= round.music
+    and (every tick in 1..=due { not touches_pole(line[tick], round, tick) })
+    and every animal, other in round.rivals {
+      (line[due].distance_to(whereabouts(other.mount, round, due)) <= animal_reach)
+        == (animal == rival)
+    }
+}
+
+pub spec fn is_well_laid(round: Round) -> Bool {
+  every rival in 0..round.rivals.size { has_clear_run(rival, round) }
 }

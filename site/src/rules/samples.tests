@@ -1,8 +1,8 @@
 // Values that several files' tests share.
-import ./carousel { Carousel, Fixture, Tick, longest_tune }
+import ./carousel { Carousel, Fixture, Ring, Tick, longest_tune }
 import ./round { Rival, Round }
 import ./route { Route }
-import ./spot { Spot }
+import ./spot { Angle, Spot }
 
 pub fn at(radius: Int, degrees: Int) -> Spot { Spot { radius, angle: degrees * 100 } }
 
@@ -25,4 +25,27 @@ pub fn duel(start_degrees: Int) -> Round {
     start: at(9300, start_degrees),
     rivals: [Rival { character: :zita, route: walk_in(90, 90), mount: on_outer(0) }],
   }
+}
+
+// What a player can do to a line. An ambush heads for the end of a rival's line, where seats are
+// fought over.
+pub type Move = head_for(Ring, Angle) | ambush(rival: u8) | steer(i8) | wait(u8) | back_up(u8)
+
+pub fn drawn(round: Round, moves: [Move]) -> Route {
+  var route = Route(round.start)
+  for move in moves {
+    match move {
+      :head_for(ring, angle) => {
+        route.head_for(Spot { radius: ring.lane, angle }.turned(round.start.angle), round.music)
+      }
+      :ambush(rival) => {
+        route.head_for(round.rivals[Int(rival) % round.rivals.size].route.tip(), round.music)
+      }
+      :steer(degrees) => route.steer(F64(degrees), 3, round.music)
+      :wait(ticks) => route.pause(ticks, round.music)
+      :back_up(ticks) => route.cut_to(max(route.ticks() - ticks, 0))
+    }
+  }
+
+  route
 }

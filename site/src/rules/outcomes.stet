@@ -1,0 +1,142 @@
+// What follows over a whole round from the rulebook's rules for each tick.
+import ./carousel { Tick }
+import ./crowd { Crowd }
+import ./round { Round }
+import ./route { Route }
+import ./rulebook {
+  has_clear_run, has_rider, is_arriving, is_fair_to, is_played, is_riding, is_well_laid,
+}
+import ./walker { Walker }
+
+// Whatever the player draws, each animal has exactly one rider when the music stops.
+pub proof fn every_animal_is_ridden(crowds: [Crowd], route: Route, round: Round) {
+  require is_played(crowds, route, round), is_well_laid(round)
+
+  claim every animal in 0..round.rivals.size {
+    crowds[round.music].walkers.count(walker => is_riding(walker, animal)) == 1
+  } by {
+    taken_when_due(crowds, route, round, animal, round.music)
+  }
+}
+
+// So exactly one walker is left standing.
+pub proof fn one_is_left_standing(crowds: [Crowd], route: Route, round: Round) {
+  require is_played(crowds, route, round), is_well_laid(round)
+
+  spec walkers = crowds[round.music].walkers
+  claim walkers.count(walker => walker.seat is none) == 1
+
+  every_animal_is_ridden(crowds, route, round)
+  prove every i in 0..walkers.size {
+    has_seat_below(walkers[i], round.rivals.size) or walkers[i].seat is none
+  } by {
+    seat_is_kept(crowds, route, round, i, round.music)
+  }
+
+  riders_add_up(walkers, round.rivals.size)
+  prove walkers.count(walker => walker.seat is none)
+      + walkers.count(walker => has_seat_below(walker, round.rivals.size))
+    == walkers.size
+}
+
+// A seat dates from the tick at which its rider arrived, and they've held it ever since.
+pub proof fn seat_is_kept(crowds: [Crowd], route: Route, round: Round, i: Int, until: Tick) {
+  require is_played(crowds, route, round), 0 <= i <= round.rivals.size, until <= round.music
+
+  claim match crowds[until].walkers[i].seat {
+    none => every tick in 0..=until { crowds[tick].walkers[i].seat is none }
+    some(seat) => seat.animal < round.rivals.size
+      and 1 <= seat.since <= until
+      and is_arriving(
+        crowds[seat.since].walkers[i],
+        round.rivals[seat.animal].mount,
+        round,
+        seat.since,
+      )
+      and (every tick in 0..seat.since { crowds[tick].walkers[i].seat is none })
+      and (every tick in seat.since..=until { crowds[tick].walkers[i].seat == seat })
+  }
+
+  if until > 0 {
+    seat_is_kept(crowds, route, round, i, until - 1)
+    prove is_fair_to(i, crowds[until - 1].walkers, crowds[until].walkers, round, until)
+  }
+}
+
+// Nobody loses an animal to a later arrival, and the player doesn't lose one to a tie.
+pub proof fn earliest_arrival_wins(
+  crowds: [Crowd],
+  route: Route,
+  round: Round,
+  loser: Int,
+  rider: Int,
+  tick: Tick,
+) {
+  require is_played(crowds, route, round), 1 <= tick <= round.music
+  require 0 <= loser <= round.rivals.size, 0 <= rider <= round.rivals.size
+
+  spec standing = crowds[tick].walkers[loser]
+  claim if crowds[round.music].walkers[rider].seat is some(seat)
+      and standing.seat is none
+      and seat.animal < round.rivals.size
+      and is_arriving(standing, round.rivals[seat.animal].mount, round, tick) {
+    if loser == 0 { seat.since < tick } else { seat.since <= tick }
+  }
+
+  prove is_fair_to(loser, crowds[tick - 1].walkers, crowds[tick].walkers, round, tick)
+  spec taken_by: Tick = if loser == 0 { tick - 1 } else { tick }
+  prove every i, walker in crowds[taken_by].walkers {
+    if walker.seat is some(seat) {
+      seat.since <= taken_by and crowds[round.music].walkers[i].seat == seat
+    }
+  } by {
+    seat_is_kept(crowds, route, round, i, round.music)
+  }
+}
+
+// An animal has a rider from the tick at which its rival is due, if not before.
+proof fn taken_when_due(crowds: [Crowd], route: Route, round: Round, animal: Int, tick: Tick) {
+  require is_played(crowds, route, round), 0 <= animal < round.rivals.size
+  require has_clear_run(animal, round), round.rivals[animal].route.ticks() <= tick <= round.music
+
+  claim has_rider(crowds[tick].walkers, animal)
+
+  if tick == round.rivals[animal].route.ticks() {
+    keeps_time(crowds, route, round, animal, tick - 1)
+    prove is_fair_to(animal + 1, crowds[tick - 1].walkers, crowds[tick].walkers, round, tick)
+    prove is_arriving(crowds[tick].walkers[animal + 1], round.rivals[animal].mount, round, tick)
+  } else {
+    taken_when_due(crowds, route, round, animal, tick - 1)
+  }
+}
+
+// A rival with a clear run takes a step at every tick until they're due.
+proof fn keeps_time(crowds: [Crowd], route: Route, round: Round, rival: Int, tick: Tick) {
+  require is_played(crowds, route, round), 0 <= rival < round.rivals.size
+  require has_clear_run(rival, round), tick < round.rivals[rival].route.ticks()
+
+  spec walker = crowds[tick].walkers[rival + 1]
+  claim walker.steps == tick and walker.daze == 0 and walker.seat is none
+
+  if tick > 0 {
+    keeps_time(crowds, route, round, rival, tick - 1)
+    prove is_fair_to(rival + 1, crowds[tick - 1].walkers, crowds[tick].walkers, round, tick)
+  }
+}
+
+spec fn has_seat_below(walker: Walker, animals: Int) -> Bool {
+  walker.seat is some(seat) and seat.animal < animals
+}
+
+proof fn riders_add_up(walkers: [Walker], animals: Size) {
+  require every animal in 0..animals { walkers.count(walker => is_riding(walker, animal)) == 1 }
+
+  claim walkers.count(walker => has_seat_below(walker, animals)) == animals
+
+  if animals > 0 {
+    riders_add_up(walkers, animals - 1)
+    prove walkers.count(walker => has_seat_below(walker, animals))
+      == walkers.count(walker => has_seat_below(walker, animals - 1))
+        + walkers.count(walker => is_riding(walker, animals - 1))
+  }
+}
