@@ -5,8 +5,46 @@ import ./round { Round }
 import ./route { Route }
 import ./rulebook {
   has_clear_run, has_rider, is_arriving, is_fair_to, is_played, is_riding, is_well_laid,
+  touches_pole,
 }
-import ./walker { Walker }
+import ./walker { Walker, daze_ticks }
+
+// A line can be trusted. Until they meet a pole or sit down, the player is just where the line that
+// they drew says that they'll be.
+pub proof fn line_is_kept_to(crowds: [Crowd], route: Route, round: Round, tick: Tick) {
+  require is_played(crowds, route, round), 1 <= tick <= round.music
+  require every earlier in 1..tick {
+    not touches_pole(route.spots[min(earlier, route.spots.size - 1)], round, earlier)
+      and crowds[earlier].walkers[0].seat is none
+  }
+
+  spec player = crowds[tick].walkers[0]
+  claim player.steps == min(tick, route.spots.size - 1) and player.spot == route.spots[player.steps]
+  claim (player.daze > 0) == touches_pole(player.spot, round, tick)
+
+  if tick > 1 { line_is_kept_to(crowds, route, round, tick - 1) }
+}
+
+// Nobody, even in the saddle or on the floor, is ever hit by a pole that's somewhere else.
+pub proof fn no_bump_without_a_pole(
+  crowds: [Crowd],
+  route: Route,
+  round: Round,
+  i: Int,
+  tick: Tick,
+) {
+  require is_played(crowds, route, round), 0 <= i <= round.rivals.size, tick <= round.music
+
+  spec walker = crowds[tick].walkers[i]
+  claim walker.daze <= daze_ticks
+  claim if walker.daze == daze_ticks { touches_pole(walker.spot, round, tick) }
+  claim if walker.seat is not none and tick < round.music { walker.daze == 0 }
+
+  if tick > 0 {
+    no_bump_without_a_pole(crowds, route, round, i, tick - 1)
+    prove is_fair_to(i, crowds[tick - 1].walkers, crowds[tick].walkers, round, tick)
+  }
+}
 
 // Whatever the player draws, each animal has exactly one rider when the music stops.
 pub proof fn every_animal_is_ridden(crowds: [Crowd], route: Route, round: Round) {

@@ -1,15 +1,15 @@
 // Runs a round from the first note to the last.
-import ./carousel { Tick }
+import ./carousel { Fixture, Tick, longest_tune }
 import ./crowd { Crowd }
 import ./round { Round, brass_reach }
 import ./route { Route }
-import ./rulebook { is_moved, is_played, is_seated_fairly }
+import ./rulebook { is_first_touch, is_hit, is_moved, is_played, is_seated_fairly }
 import ./spot { Spot }
 import ./walker { Seat }
 
 // There's a crowd for each tick, from 0 until the music stops.
 pub type Ride { pub readonly crowds: List<Crowd> }
-  claim @crowds.size >= 1
+  claim 1 <= @crowds.size <= longest_tune + 1
 
 pub fn Ride.new(round: Round, route: Route) -> Ride {
   claim is_played(result.crowds, route, round)
@@ -57,8 +57,12 @@ pub fn Ride.trail(self, walker: Int) -> List<Spot> {
 
 // The ticks at which a pole hits a walker, who's the player unless another is named.
 pub fn Ride.bumps(self, walker: Int = 0) -> List<Tick> {
+  claim result == range_list(0, @crowds.size).filter(tick => is_hit(@crowds, walker, tick))
+
   var ticks = List<Tick>()
   for tick, crowd in @crowds {
+    invariant ticks == range_list(0, tick).filter(done => is_hit(@crowds, walker, done))
+
     if crowd.walkers[walker].is_just_hit() { ticks.push(tick) }
   }
 
@@ -67,13 +71,18 @@ pub fn Ride.bumps(self, walker: Int = 0) -> List<Tick> {
 
 // For each brass ring, the tick at which the player grabs it, if they do. Rivals leave them alone.
 pub fn Ride.grabs(self, round: Round) -> List<Tick?> {
-  round.brass.map(brass => {
-    for tick, crowd in @crowds {
-      if round.carousel.is_within(brass_reach, crowd.player().spot, brass, tick) {
-        return some(Tick(tick))
-      }
-    }
+  claim result.size == round.brass.size
+  claim every i, grab in result { is_first_touch(grab, round.brass[i], @crowds, round) }
 
-    none
-  })
+  round.brass.map(brass => @grab_of(brass, round))
+}
+
+fn Ride.grab_of(self, brass: Fixture, round: Round) -> Tick? {
+  claim is_first_touch(result, brass, @crowds, round)
+
+  for tick, crowd in @crowds {
+    if round.carousel.is_within(brass_reach, crowd.player().spot, brass, tick) { return tick }
+  }
+
+  none
 }

@@ -3,7 +3,7 @@
 // share with it is the geometry of a Spot, the rings' speeds and the constants.
 import ./carousel { Fixture, Tick }
 import ./crowd { Crowd }
-import ./round { Round, animal_reach, pole_reach }
+import ./round { Round, animal_reach, brass_reach, pole_reach }
 import ./route { Route }
 import ./spot { Spot }
 import ./walker { Walker, daze_ticks }
@@ -128,6 +128,25 @@ pub spec fn is_played(crowds: [Crowd], route: Route, round: Round) -> Bool {
       is_moved(crowds[tick - 1].walkers, crowds[tick].walkers, route, round, tick)
         and is_seated_fairly(crowds[tick - 1].walkers, crowds[tick].walkers, round, tick)
     }
+}
+
+// A walker has just been hit if they have all of their time on the floor still to come.
+pub spec fn is_hit(crowds: [Crowd], walker: Int, tick: Int) -> Bool {
+  0 <= tick < crowds.size and crowds[tick].walkers.get(walker)?.daze == daze_ticks
+}
+
+// A brass ring is grabbed at the first tick at which it's in the player's reach, if there is one.
+pub spec fn is_first_touch(grab: Tick?, brass: Fixture, crowds: [Crowd], round: Round) -> Bool {
+  match grab {
+    some(at) => at < crowds.size
+      and touches_brass(crowds[at], brass, round, at)
+      and every tick in 0..at { not touches_brass(crowds[tick], brass, round, tick) }
+    none => every tick, crowd in crowds { not touches_brass(crowd, brass, round, tick) }
+  }
+}
+
+spec fn touches_brass(crowd: Crowd, brass: Fixture, round: Round, tick: Tick) -> Bool {
+  crowd.walkers[0].spot.distance_to(whereabouts(brass, round, tick)) <= brass_reach
 }
 
 // Nothing can keep this rival from their animal. Their line misses every pole, and ends before the

@@ -1,8 +1,10 @@
 // What happens to everyone in a round. The pictures, the words and the score all come from this.
 import ./carousel { Fixture, Tick, ticks_per_second }
+import ./crowd { Crowd }
 import ./ride { Ride }
 import ./round { Round }
 import ./route { Route }
+import ./rulebook { is_first_touch, is_hit }
 import ./spot { Spot }
 import ./walker { Seat }
 
@@ -15,7 +17,11 @@ pub data Track {
   seat: Seat? = none,
 }
 
-pub fn Track.at(self, tick: Tick) -> Spot { @spots[min(tick, @spots.size - 1)] }
+pub fn Track.at(self, tick: Tick) -> Spot {
+  claim if tick < @spots.size { result == @spots[tick] }
+
+  @spots[min(tick, @spots.size - 1)]
+}
 
 pub data Story {
   player: Track,
@@ -48,7 +54,25 @@ pub fn Story.rider_of(self, animal: Int, round: Round) -> (Text, Tick)? {
   none
 }
 
+// A track is true if it has the spots, the bumps and the seat of one of the crowds' walkers.
+pub spec fn is_track_of(track: Track, walker: Int, crowds: [Crowd]) -> Bool {
+  crowds.size >= 1
+    and (every crowd in crowds { 0 <= walker < crowd.walkers.size })
+    and track.spots.size == crowds.size
+    and (every tick, crowd in crowds { track.spots[tick] == crowd.walkers[walker].spot })
+    and track.bumps == range_list(0, crowds.size).filter(tick => is_hit(crowds, walker, tick))
+    and track.seat == crowds[crowds.size - 1].walkers[walker].seat
+}
+
 pub fn Story.of(round: Round, route: Route) -> Story {
+  claim result.rivals.size == round.rivals.size
+  claim if Ride(round, route) returns ride {
+    is_track_of(result.player, 0, ride.crowds)
+      and (every i, track in result.rivals { is_track_of(track, i + 1, ride.crowds) })
+      and result.grabs.size == round.brass.size
+      and every i, grab in result.grabs { is_first_touch(grab, round.brass[i], ride.crowds, round) }
+  }
+
   ride = Ride(round, route)
   Story {
     player: track_of(ride, 0),
@@ -59,6 +83,8 @@ pub fn Story.of(round: Round, route: Route) -> Story {
 }
 
 fn track_of(ride: Ride, walker: Int) -> Track {
+  claim is_track_of(result, walker, ride.crowds)
+
   Track {
     spots: ride.trail(walker),
     walked: ride.crowds.find_where(crowd => crowd.walkers[walker].is_at_tip)
@@ -70,6 +96,13 @@ fn track_of(ride: Ride, walker: Int) -> Track {
 
 // Puts the player on a line just as it's drawn, and gives away nothing of what they'd meet on it.
 pub fn Story.with_plan(self, route: Route) -> Story {
+  claim result.rivals == @rivals and result.player.spots.size == @player.spots.size
+  claim every tick, spot in result.player.spots {
+    spot == route.spots[min(tick, route.spots.size - 1)]
+  }
+
+  claim result.player.seat is none and result.player.bumps.is_empty()
+
   spots = List.filled_by(@player.spots.size, tick => route.after(tick))
   Story { ..self, player: Track { spots, walked: route.ticks() } }
 }
