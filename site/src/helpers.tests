@@ -6,7 +6,6 @@ import ./rules/deal { Deal, deal }
 import ./rules/game { Game }
 import ./rules/route { Route }
 import ./rules/spot { Spot }
-import ./rules/story { Story }
 
 // On this carousel, a line that goes straight in meets no pole, which would delay it.
 pub const seed = 12
@@ -69,6 +68,6 @@ pub fn play_music(tab: BrowserTab) {
 
 // Keeps a test's own copy of the game in step with the page, so that it knows the next deal.
 pub fn win_round(edit game: Game) {
-  game.settle(Story.of(game.deal.round, game.deal.perfect_dash))
+  game.settle(game.deal.perfect_dash)
   game.go_on()
 }

@@ -30,6 +30,7 @@ pub data Deal { round: Round, perfect_dash: Route }
 pub fn deal(seed: Int, level: Level, characters: [Character]) -> Deal {
   require not characters.is_empty()
 
+  claim result.round.rivals.map(rival => rival.character) == characters
   claim is_well_laid(result.round)
 
   var rng = random.stream(seed, level)
@@ -78,6 +79,10 @@ fn is_run_clear(round: Round, rival: Int) -> Bool {
 }
 
 fn propose(edit rng: Rng, level: Level, characters: [Character]) -> Deal? {
+  claim if result is some(found) {
+    found.round.rivals.map(rival => rival.character) == characters
+  }
+
   var round = Round { carousel: random_carousel(edit rng, level), music: 0, start: player_start }
   first_ring = rng.below(Ring.all.size)
   for i, character in characters {
@@ -132,6 +137,8 @@ fn find_rival(
   ring: Ring,
   level: Level,
 ) -> Rival? {
+  claim if result is some(rival) { rival.character == character }
+
   pace = character.pace - 3 * level
   for _ in 0..10 {
     end = Spot { radius: ring.lane, angle: rng.below(full_turn) }

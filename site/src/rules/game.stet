@@ -1,6 +1,8 @@
 // A whole game: five rounds, each with one seat fewer than the last.
 import ./cast { Character }
 import ./deal { Deal, deal }
+import ./route { Route }
+import ./rulebook { is_well_laid }
 import ./score { Score, photo_finish_ticks }
 import ./story { Story }
 
@@ -25,12 +27,24 @@ pub type Game {
   claim @rivals.size + @wins.size == rounds
   claim 0 <= @tickets <= tickets_per_game
   claim if @stage == :open { @tickets > 0 and @rivals.size > 0 }
+  // The first round has five seats, and each one after it has one fewer.
+  claim @deal.round.rivals.size == rounds - @wins.size + Int(@stage == :won)
+  // Until a round is won, its rivals and their animals are those of the characters who are left.
+  claim if @stage != :won { @deal.round.rivals.map(rival => rival.character) == @rivals }
+  // Nobody plays twice over, and nobody who's out comes back.
+  claim @rivals.all_distinct(rival => rival)
+  claim every win in @wins { not @rivals.has(win.left_standing) }
+  claim is_well_laid(@deal.round)
 
 pub fn Game.new(seed: Int) -> Game {
+  claim result.stage == :open and result.wins.is_empty() and result.tickets == tickets_per_game
+
   Game { seed, deal: deal(seed, 0, Character.all), rivals: Character.all }
 }
 
 pub fn Game.round_number(self) -> Int {
+  claim result + @deal.round.rivals.size == rounds + 1
+
   if @stage == :won { @wins.size } else { @wins.size + 1 }
 }
 
@@ -44,19 +58,34 @@ pub fn Game.ask_teller(edit self) {
   if @stage == :open and not @is_foretold() { @has_paid_teller = true }
 }
 
-// Records how the current round went.
-pub fn Game.settle(edit self, story: Story) {
+// Runs the current round with the player on this line, and records how it went.
+pub fn Game.settle(edit self, route: Route) {
   // A round is only counted once.
   claim if old @stage != :open { identical(self, old self) }
-  claim if old @stage == :open and story.player.seat is none {
-    @stage == :lost and @tickets == old @tickets - 1 and @wins.size == old @wins.size
-  }
-
-  claim if old @stage == :open and story.player.seat is not none {
-    @stage == :won and @tickets == old @tickets and @wins.size == old @wins.size + 1
+  claim @deal == old @deal
+  claim if old @stage == :open and Story.of(@deal.round, route) returns told {
+    match told.player.seat {
+      none => @stage == :lost
+        and @tickets == old @tickets - 1
+        and @wins == old @wins
+        and @rivals == old @rivals
+      some(_) => @stage == :won
+        and @tickets == old @tickets
+        and @wins.size == old @wins.size + 1
+        and @wins[..@wins.size - 1] == old @wins
+        // The rival who goes out is the one with no seat, and all the others stay in.
+        and every i, rival in @deal.round.rivals {
+          if told.rivals[i].seat is none {
+            @wins[@wins.size - 1].left_standing == rival.character
+          } else {
+            @rivals.has(rival.character)
+          }
+        }
+    }
   }
 
   if @stage != :open { return }
+  story = Story.of(@deal.round, route)
   seat = story.player.seat else {
     @tickets -= 1
     @stage = :lost
@@ -79,6 +108,15 @@ pub fn Game.settle(edit self, story: Story) {
 
 // Deals the next round after a win, or opens the same one again after a loss.
 pub fn Game.go_on(edit self) {
+  spec has_ended = old @tickets == 0 or old @wins.size == rounds
+  claim if has_ended { identical(self, old self) } else { @stage == :open }
+  claim @rivals == old @rivals and @wins == old @wins and @tickets == old @tickets
+  claim if old @stage == :won and not has_ended {
+    @deal.round.rivals.size == old @deal.round.rivals.size - 1 and not @has_paid_teller
+  } else {
+    @deal == old @deal and @has_paid_teller == old @has_paid_teller
+  }
+
   if @is_over() { return }
   if @stage == :won {
     @deal = deal(@seed, @wins.size, @rivals)

@@ -1,13 +1,22 @@
-import ./round { Rival }
+import ./round { Rival, Round }
 import ./route { Route }
 import ./samples { duel, on_outer, walk_in }
 
-fn play_perfectly(edit game: Game) {
-  game.settle(Story.of(game.deal.round, game.deal.perfect_dash))
-}
+fn play_perfectly(edit game: Game) { game.settle(game.deal.perfect_dash) }
 
-fn stand_still(edit game: Game) {
-  game.settle(Story.of(game.deal.round, Route(game.deal.round.start)))
+fn stand_still(edit game: Game) { game.settle(Route(game.deal.round.start)) }
+
+// A game that has come down to this round, with all the other characters out.
+fn game_at(round: Round) -> Game {
+  rivals = round.rivals.map(rival => rival.character)
+  score = Score { brass: 0, bumps: 0, is_photo_finish: false }
+  out = Character.all.filter(character => not rivals.has(character))
+  Game {
+    seed: 7,
+    deal: Deal { round, perfect_dash: Route(round.start) },
+    rivals,
+    wins: out.map(character => Win { robbed: character, left_standing: character, score }),
+  }
 }
 
 test "there's one seat fewer each round, until the player has beaten everyone" {
@@ -38,10 +47,9 @@ test "a loss costs a ticket and repeats the round, and the third ends the game" 
 
 test "a photo finish is a lead of up to a fifth of a second" {
   (arrival, points) = each((83, 100), (84, 150), (90, 150))
-  var game = Game(7)
-  game.deal.round = duel(88)
-  game.settle(Story.of(duel(88), walk_in(88, arrival)))
-  expect game.points() == points
+  var game = game_at(duel(88))
+  game.settle(walk_in(88, arrival))
+  expect game.wins[4].score.points() == points
 }
 
 test "the fortune teller is free in the first round, and then takes half of a round" {
@@ -57,14 +65,16 @@ test "the fortune teller is free in the first round, and then takes half of a ro
 }
 
 test "the rival who's out is the one without a seat, who may not be the one that was robbed" {
-  var game = Game(7)
-  game.deal.round = duel(60)
-  game.deal.round.rivals.push(Rival {
-    character: :otto,
-    route: walk_in(120, 140),
-    mount: on_outer(340),
-  })
+  var round = duel(60)
+  round.rivals.push(Rival { character: :otto, route: walk_in(120, 140), mount: on_outer(340) })
+  var game = game_at(round)
+  game.settle(walk_in(60, 20))
+  expect game.wins[3].robbed == :zita and game.wins[3].left_standing == :otto
 
-  game.settle(Story.of(game.deal.round, walk_in(60, 20)))
-  expect game.wins[0].robbed == :zita and game.wins[0].left_standing == :otto
+  game.go_on()
+  expect game.deal.round.rivals.map(rival => rival.character.animal) == [:unicorn]
+}
+
+test "no two characters run for the same kind of animal" {
+  expect Set.of(Character.all.map(character => character.animal)).size == 5
 }

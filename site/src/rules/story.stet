@@ -1,10 +1,11 @@
 // What happens to everyone in a round. The pictures, the words and the score all come from this.
 import ./carousel { Fixture, Tick, ticks_per_second }
 import ./crowd { Crowd }
+import ./outcomes
 import ./ride { Ride }
 import ./round { Round }
 import ./route { Route }
-import ./rulebook { is_first_touch, is_hit }
+import ./rulebook { is_first_touch, is_hit, is_well_laid }
 import ./spot { Spot }
 import ./walker { Seat }
 
@@ -73,10 +74,24 @@ pub fn Story.of(round: Round, route: Route) -> Story {
       and every i, grab in result.grabs { is_first_touch(grab, round.brass[i], ride.crowds, round) }
   }
 
+  // Exactly one walker is left without a seat.
+  claim if is_well_laid(round) {
+    Int(result.player.seat is none) + result.rivals.count(track => track.seat is none) == 1
+  }
+
   ride = Ride(round, route)
+  spec walkers = ride.crowds[round.music].walkers
+  prove if is_well_laid(round) { walkers.count(walker => walker.seat is none) == 1 } by {
+    outcomes.one_is_left_standing(ride.crowds, route, round)
+  }
+
+  rivals = List.filled_by(round.rivals.size, i => track_of(ride, i + 1))
+  prove rivals.map(track => track.seat) == walkers[1..].map(walker => walker.seat)
+  prove rivals.count(track => track.seat is none)
+    == walkers[1..].count(walker => walker.seat is none)
   Story {
     player: track_of(ride, 0),
-    rivals: List.filled_by(round.rivals.size, i => track_of(ride, i + 1)),
+    rivals,
     grabs: ride.grabs(round),
     first_arrival: ride.first_arrival(round),
   }

@@ -2,7 +2,7 @@
 import router
 import storage
 import ../rules/game { Game }
-import ../rules/story { Story }
+import ../rules/route { Route }
 
 const carousels = 99_999
 
@@ -23,8 +23,8 @@ pub fn random_seed() -> Int { 1 + Random.below(carousels) }
 pub fn ask_teller() { @current.ask_teller() }
 pub fn go_on() { @current.go_on() }
 
-pub fn settle(story: Story) {
-  @current.settle(story)
+pub fn settle(route: Route) {
+  @current.settle(route)
   points = @current.points()
   if points > @best { @saved_best.change(it => it = max(it, points)) }
 }

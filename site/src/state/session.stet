@@ -100,7 +100,7 @@ task run_music {
 
     // A hidden tab gets no frames, so a long gap counts as a short one.
     playback.advance(min(now - last_frame, 250.0) / 1000.0, progress.round.music)
-    if playback.phase == :finished { progress.settle(@story) }
+    if playback.phase == :finished { progress.settle(sketch.route) }
     while unheard_tick <= playback.tick {
       for note in tune.notes_at(unheard_tick, @story) { organ.play(note) }
       unheard_tick += 1
