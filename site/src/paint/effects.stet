@@ -49,7 +49,7 @@ fn bursts_of(pen: Pen, camera: Camera, track: Track, color: Str) {
 fn burst(pen: Pen, camera: Camera, track: Track, start: Tick, color: Str, word: Str) {
   age = (camera.time - F64(start)) / burst_ticks
   if age < 0.0 or age >= 1.0 { return }
-  center = camera.follow(tick => track.at(tick))
+  center = camera.walker(track)
   spread = 600.0 + 1100.0 * age.sqrt()
   faded(pen, 1.0 - age * age, () => {
     hoop(pen, center, spread * 0.75, color, 110.0 * (1.0 - age))

@@ -21,7 +21,7 @@ pub fn paint(pen: Pen, camera: Camera, round: Round, story: Story) {
 }
 
 fn person(pen: Pen, camera: Camera, round: Round, track: Track, name: Str, color: Literal) {
-  center = camera.follow(tick => track.at(tick))
+  center = camera.walker(track)
   if track.seat is some(seat) and seat.since <= camera.tick() {
     shapes = figures.rider("#1a0f24", bulk: 8.0) + figures.rider(color, bulk: 3.0)
     fixtures.figure(pen, camera, round.rivals[seat.animal].mount, fixtures.outline(shapes))
