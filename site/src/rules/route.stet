@@ -20,10 +20,14 @@ pub fn is_walkable(spot: Spot) -> Bool { innermost <= spot.radius <= outermost }
 pub type Route { pub readonly spots: List<Spot> }
   claim 1 <= @spots.size <= longest_tune + 1
   // Nobody walks through the organ or off the boardwalk, and nobody outruns the others.
-  claim every spot in @spots { is_walkable(spot) }
+  claim every spot in @spots { organ_radius < innermost <= spot.radius <= outermost }
   claim every i in 1..@spots.size { @spots[i - 1].distance_to(@spots[i]) <= longest_stride }
 
-pub fn Route.new(start: Spot) -> Route { Route { spots: [nearest_walkable(start)] } }
+pub fn Route.new(start: Spot) -> Route {
+  claim if is_walkable(start) { result.spots == [start] }
+
+  Route { spots: [nearest_walkable(start)] }
+}
 
 fn nearest_walkable(spot: Spot) -> Spot {
   Spot { radius: spot.radius.clamp(innermost, outermost), angle: spot.angle }
@@ -38,8 +42,15 @@ pub fn Route.tip(self) -> Spot { @spots[@ticks()] }
 // Where someone is after this many steps. They wait at the tip once they've reached it.
 pub fn Route.after(self, steps: Tick) -> Spot { @spots[min(steps, @ticks())] }
 
+// Drawing on leaves what's been drawn as it was, and adds no step after the music has stopped.
+spec fn is_drawn_on(before: [Spot], after: [Spot], music: Tick) -> Bool {
+  before.size <= after.size <= max(before.size, music + 1) and after[..before.size] == before
+}
+
 // Walks to within a stride of the target, going round the organ, or until the music stops.
 pub fn Route.head_for(edit self, target: Spot, music: Tick) {
+  claim is_drawn_on(old @spots, @spots, music)
+
   goal = nearest_walkable(target)
   while @tip().distance_to(goal) >= stride {
     if not @step_to(stride_toward(@tip(), goal), music) { return }
@@ -48,6 +59,8 @@ pub fn Route.head_for(edit self, target: Spot, music: Tick) {
 
 // Turns this many degrees to the walker's right, and then takes some steps.
 pub fn Route.steer(edit self, degrees: F64, steps: Tick, music: Tick) {
+  claim is_drawn_on(old @spots, @spots, music)
+
   tip = @tip()
   way = match @spots.last_where(spot => spot != tip) {
     some(behind) => tip.point() - behind.point()
@@ -60,6 +73,8 @@ pub fn Route.steer(edit self, degrees: F64, steps: Tick, music: Tick) {
 }
 
 pub fn Route.pause(edit self, ticks: Tick, music: Tick) {
+  claim is_drawn_on(old @spots, @spots, music)
+
   for _ in 0..ticks {
     if not @step_to(@tip(), music) { return }
   }
@@ -85,7 +100,11 @@ fn stride_toward(from: Spot, goal: Spot) -> Spot {
 }
 
 // Keeps only the first `ticks` steps.
-pub fn Route.cut_to(edit self, ticks: Tick) { @spots.truncate(ticks + 1) }
+pub fn Route.cut_to(edit self, ticks: Tick) {
+  claim @spots == (old @spots)[..min(ticks + 1, old @spots.size)]
+
+  @spots.truncate(ticks + 1)
+}
 
 // The step that's nearest to a spot, if any is within `reach`. Of equals, it's the latest.
 pub fn Route.step_near(self, spot: Spot, reach: Int, from: Tick = 0) -> Tick? {

@@ -35,6 +35,16 @@ pub live scene = Scene {
   is_revealed: @is_revealed,
 }
 
+// The rules are proved of any line in any round. These check that the page gives them the right
+// ones.
+tested claim sketch.route.start() == progress.round.start
+tested claim sketch.route.ticks() <= progress.round.music
+tested claim 0.0 <= playback.time <= F64(progress.round.music)
+
+tested claim if playback.phase == :finished and not @shows_perfect_dash {
+  progress.current.stage == if @story.player.seat is none { :lost } else { :won }
+}
+
 // One button leads through the whole game. These are its label, and whether it can be pressed.
 pub live next_step = match progress.current.stage {
   :open => "Start the music"
