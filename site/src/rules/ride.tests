@@ -62,3 +62,16 @@ test "an animal is in reach from a meter away, and no farther" {
   round = Round { ..duel(60), start: at(radius, 60) }
   expect Ride(round, Route(round.start)).player_seat() == expected
 }
+
+test "a pole hits from 45 cm away, and a brass ring is in reach from 65" {
+  (radius, bumps, grabs) = each((7750, 1, 1), (7751, 0, 1), (7950, 0, 1), (7951, 0, 0))
+  round = Round {
+    ..duel(60),
+    start: at(radius, 200),
+    poles: [on_outer(190)],
+    brass: [on_outer(100)],
+  }
+
+  ride = Ride(round, Route(round.start))
+  expect ride.bumps().size == bumps and ride.grabs(round).count(grab => grab is not none) == grabs
+}

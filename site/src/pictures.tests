@@ -1,0 +1,108 @@
+// No claim says what's painted, so these read the animals and their riders back from both canvases.
+import test_tabs { BrowserTab, css, wait }
+import ./helpers {
+  color_at, draw, first_deal, open_fair, pixel, play_music, players_hat, text_of, trace,
+}
+import ./rules/carousel { Fixture }
+import ./rules/samples { at }
+import ./rules/spot { Point, Spot }
+
+with test_tabs
+
+// A spot on an animal in the still picture, by how far it is ahead of its middle and above it.
+fn on_animal(mount: Fixture, ahead: Int, above: Int) -> Spot {
+  way = if first_deal().round.carousel.speed(mount.ring) < 0 { -1 } else { 1 }
+  Point { x: F64(mount.home.radius + above), y: F64(way * ahead) }.spot().turned(mount.home.angle)
+}
+
+fn brightness(tab: BrowserTab, canvas: Str, spot: Spot) -> Int {
+  (x, y) = pixel(tab, canvas, spot)
+  Int(tab.color_at(css(canvas), x, y).g)
+}
+
+// An animal's saddle and tail have the color of the rival who's running for it.
+test "both pictures show each animal where it is at that tick" {
+  tab = open_fair()
+  round = first_deal().round
+  tab.type("Time", "9")
+  for rival in round.rivals {
+    tab.click(rival.mount.ring.title)
+    turn = round.carousel.speed(rival.mount.ring) * 9
+    saddle = on_animal(rival.mount, -70, -85)
+    expect color_at(tab, "#above", saddle, turn: turn) == rival.character.color
+
+    // In the ring's view the saddle is hidden by the end of the rival's line, so look for the tail.
+    expect color_at(tab, "#riding", on_animal(rival.mount, -680, 0)) == rival.character.color
+  }
+}
+
+// The perfect dash takes Otto's zebra, and everyone else gets their own animal.
+test "both pictures and the list agree on who rides each animal, and on who's out" {
+  set_time_limit(120s)
+  tab = open_fair()
+  round = first_deal().round
+  trace(tab, first_deal().perfect_dash)
+  play_music(tab)
+  expect tab.texts(css(".seats li")) == [
+    "Unicorn Zita sat at 4.37s",
+    "Zebra You sat at {text_of(tab, "#line-time")}",
+    "Pegasus Mabel sat at 5.13s",
+    "Stag Felix sat at 5.83s",
+    "Pony Bruno sat at 6.20s",
+  ]
+  expect text_of(tab, "#ending").ends_with("Otto is out.")
+
+  for rival in round.rivals {
+    tab.click(rival.mount.ring.title)
+    hat = if rival.character == :otto { players_hat } else { rival.character.color }
+    head = on_animal(rival.mount, -70, 610)
+    turn = round.carousel.speed(rival.mount.ring) * round.music
+    expect color_at(tab, "#above", head, turn: turn) == hat
+    expect color_at(tab, "#riding", head) == hat
+  }
+
+  tab.click("Next round")
+  expect text_of(tab, ".seats b") == "Unicorn | Pegasus | Stag | Pony"
+}
+
+test "the spotlight finds the rival with no seat in both pictures, once the music has stopped" {
+  set_time_limit(120s)
+  tab = open_fair()
+  round = first_deal().round
+  trace(tab, first_deal().perfect_dash)
+  tab.click("Inner")
+  for (canvas, turn) in [("#above", 0), ("#riding", -round.carousel.inner * round.music)] {
+    beside_otto = (round.rivals[1].route.tip().turned(turn).point() + Point { x: 1250.0 }).spot()
+    tab.type("Time", "{round.music - 1}")
+    unlit = brightness(tab, canvas, beside_otto)
+    tab.type("Time", "{round.music}")
+    expect brightness(tab, canvas, beside_otto) > unlit + 25
+  }
+}
+
+test "an animal's ghost is where the animal will be at the line's tip" {
+  tab = open_fair()
+  round = first_deal().round
+  saddle = round.rivals[3].mount.home.turned(round.carousel.outer * 60)
+  expect brightness(tab, "#above", saddle) < 100
+  draw(tab, [at(3250, 90)])
+  expect brightness(tab, "#above", saddle) > 180
+}
+
+test "the two pictures keep in step while the music plays" {
+  tab = open_fair()
+  speed = first_deal().round.carousel.outer
+  draw(tab, [at(3250, 90)])
+  tab.click("Outer")
+  tab.click("Start the music")
+  var last_tick = 0
+  for _ in 0..3 {
+    wait(600ms)
+    tick = tab.value("Time").to_int() else panic("the slider holds a number")
+    expect last_tick < tick < 60
+    step = at(9300 - 100 * tick, 90)
+    expect color_at(tab, "#above", step) == players_hat
+    expect color_at(tab, "#riding", step, turn: -speed * tick) == players_hat
+    last_tick = tick
+  }
+}
