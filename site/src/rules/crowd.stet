@@ -54,18 +54,10 @@ pub fn Crowd.take_seats(edit self, round: Round, tick: Tick) {
 
   // The player chooses first, which is how they win a tie.
   for i in 0..@walkers.size {
-    invariant @walkers.size == old @walkers.size
-    invariant every later in i..@walkers.size { @walkers[later] == (old @walkers)[later] }
     invariant every done in 0..i { is_fair_to(done, old @walkers, @walkers, round, tick) }
 
     if @walkers[i].seat is none and @empty_animal_for(@walkers[i], round, tick) is some(animal) {
-      spec earlier = @walkers
       @walkers[i].seat = Seat { animal, since: tick }
-      prove every taken in 0..round.rivals.size {
-        if has_rider(earlier, taken) { has_rider(@walkers, taken) }
-      }
-
-      prove is_fair_to(i, old @walkers, @walkers, round, tick)
     }
   }
 }

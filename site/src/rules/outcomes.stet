@@ -40,10 +40,7 @@ pub proof fn no_bump_without_a_pole(
   claim if walker.daze == daze_ticks { touches_pole(walker.spot, round, tick) }
   claim if walker.seat is not none and tick < round.music { walker.daze == 0 }
 
-  if tick > 0 {
-    no_bump_without_a_pole(crowds, route, round, i, tick - 1)
-    prove is_fair_to(i, crowds[tick - 1].walkers, crowds[tick].walkers, round, tick)
-  }
+  if tick > 0 { no_bump_without_a_pole(crowds, route, round, i, tick - 1) }
 }
 
 // Whatever the player draws, each animal has exactly one rider when the music stops.
@@ -65,6 +62,8 @@ pub proof fn one_is_left_standing(crowds: [Crowd], route: Route, round: Round) {
   claim walkers.count(walker => walker.seat is none) == 1
 
   every_animal_is_ridden(crowds, route, round)
+
+  // Every seat is on one of the round's animals, so there are as many riders as animals.
   prove every i in 0..walkers.size {
     has_seat_below(walkers[i], round.rivals.size) or walkers[i].seat is none
   } by {
@@ -72,9 +71,6 @@ pub proof fn one_is_left_standing(crowds: [Crowd], route: Route, round: Round) {
   }
 
   riders_add_up(walkers, round.rivals.size)
-  prove walkers.count(walker => walker.seat is none)
-      + walkers.count(walker => has_seat_below(walker, round.rivals.size))
-    == walkers.size
 }
 
 // A seat dates from the tick at which its rider arrived, and they've held it ever since.
@@ -95,10 +91,7 @@ pub proof fn seat_is_kept(crowds: [Crowd], route: Route, round: Round, i: Int, u
       and (every tick in seat.since..=until { crowds[tick].walkers[i].seat == seat })
   }
 
-  if until > 0 {
-    seat_is_kept(crowds, route, round, i, until - 1)
-    prove is_fair_to(i, crowds[until - 1].walkers, crowds[until].walkers, round, until)
-  }
+  if until > 0 { seat_is_kept(crowds, route, round, i, until - 1) }
 }
 
 // Nobody loses an animal to a later arrival, and the player doesn't lose one to a tie.

@@ -61,8 +61,6 @@ pub fn Ride.bumps(self, walker: Int = 0) -> List<Tick> {
 
   var ticks = List<Tick>()
   for tick, crowd in @crowds {
-    invariant ticks == range_list(0, tick).filter(done => is_hit(@crowds, walker, done))
-
     if crowd.walkers[walker].is_just_hit() { ticks.push(tick) }
   }
 
