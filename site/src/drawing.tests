@@ -73,6 +73,12 @@ test "a line can't outlast the music" {
   draw(tab, [at(9000, 0), at(9000, 270), at(9000, 180)])
   expect text_of(tab, "#line-time") == text_of(tab, "#music")
   expect tab.is_disabled("Wait 0.2s")
+
+  tab.focus(css("#above"))
+  for key in ["w", "left"] {
+    tab.press(key)
+    expect text_of(tab, "#line-time") == text_of(tab, "#music")
+  }
 }
 
 test "a round can be played by keyboard" {

@@ -1,4 +1,4 @@
-import ./samples { Move, drawn, duel, on_outer }
+import ./samples { Move, drawn, duel, on_outer, walk_in }
 
 // Any of the rivals may be the ones who are left.
 fn survivors(seed: Int, level: Level) -> List<Character> {
@@ -64,4 +64,13 @@ test "a run isn't clear if a pole, the music or another animal could keep a riva
     Round { ..duel(60), rivals: [Rival { ..zita, mount: on_outer(7) }, zita] },
     1,
   )
+}
+
+test "a dash isn't perfect if it's late, hits a pole or misses a brass ring" {
+  round = Round { ..duel(60), brass: [on_outer(25)] }
+  sound = Deal { round, perfect_dash: walk_in(60, 20) }
+  expect sound.is_sound()
+  expect not Deal { round: duel(60), perfect_dash: walk_in(60, 100) }.is_sound()
+  expect not Deal { ..sound, round: Round { ..round, poles: [on_outer(35)] } }.is_sound()
+  expect not Deal { ..sound, round: Round { ..round, brass: [on_outer(60)] } }.is_sound()
 }

@@ -24,6 +24,14 @@ test "a rival who's robbed can take another's animal" {
   expect seats(Ride(round, walk_in(60, 20))) == [seat(0, 53), seat(1, 103), none]
 }
 
+test "a tie between two rivals goes to the one who's listed first" {
+  var round = duel(60)
+  round.rivals.push(Rival { character: :otto, route: walk_in(83, 103), mount: on_outer(340) })
+  expect seats(Ride(round, walk_in(60, 20))) == [seat(0, 53), seat(1, 103), none]
+  round.rivals[1].route = walk_in(83, 102)
+  expect seats(Ride(round, walk_in(60, 20))) == [seat(0, 53), none, seat(1, 102)]
+}
+
 test "walking past an animal only counts as the music stops" {
   var route = walk_in(60, 60)
   route.head_for(at(3000, 60), 150)
