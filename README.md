@@ -26,34 +26,64 @@ is on, but a reload begins a new game.
 
 ## The rules, and how they're kept
 
-**Both views show the same position at the same tick.** It's proved that the place where a ring's
-view puts you is the place on that ring that's under you from above, that no view changes the
-distance between two things, and that a ring's poles and animals stand still in its own view.
-Painting those positions on the two canvases is only tested, by reading their pixels.
+The claims about a round are worded in rules/rulebook.stet, apart from the code that runs one, and
+rules/outcomes.stet proves what follows from them. Every proof takes as given the trigonometry that
+measures a distance or turns a place into x and y, which speed is which ring's, and the sizes of the
+constants, such as each reach. Those are only tested. No proof says that the code never panics.
 
-**Each animal seats exactly one rider: the earliest arrival, with ties going to the player.** It's
-proved, for every tick of any round, that no animal has two riders, that a rider is never unseated,
-that a seat only goes to someone who has arrived at it, that nobody is left standing at an empty
-animal that they've arrived at, and that the player is only left standing at one that was taken at
-an earlier tick. What counts as arriving is only tested, and so is that every animal has a rider by
-the end.
+**Both views show the same position at the same tick.**
 
-**Collisions use where a pole is at that moment.** It's proved that, in one tick of walking, someone
-who's on their feet is hit exactly if they're in reach of a pole that's been turned to that tick.
-That each tick of a round is walked in turn is only tested, as is the trigonometry that measures
-distance. There are 30 ticks a second, so the merest graze between two of them is a miss.
+- Proved: the place where a ring's view puts you is the place on that ring that's under you from
+  above. No view changes the distance between two things, and a ring's poles and animals stand still
+  in its own view. On a tick, the camera puts each walker, step, pole, brass ring and animal at just
+  that place. Between two ticks it blends the two places in a straight line.
+- Only tested: that the blends agree. A straight line cuts the corner of a turn, so between ticks the
+  pictures can differ a little: by under 6 mm, a fifth of a pixel, for a walker at the fence. That
+  both canvases get the same clock, and that things are painted where the camera says, is tested by
+  reading their pixels.
+
+**Each animal seats exactly one rider: the earliest arrival, with ties going to the player.**
+
+- Proved, for any round and any line: no animal ever has two riders, and a rider is never unseated. A
+  seat only goes to someone who has the animal in reach where it is at that tick, while they stand at
+  the end of their line or as the music stops. Nobody who's left standing there loses it to a later
+  arrival, and the player doesn't lose it to a tie.
+- Proved, for any round that's dealt and any line: when the music stops, every animal has exactly one
+  rider, and exactly one walker has no seat.
+- Checked on every deal: each rival's line misses the poles and ends in time, beside their own animal
+  and no other. The last proof rests on that, and a round that fails is dealt again.
+
+**Collisions use where a pole is at that moment.**
+
+- Proved, for every tick of any round: whoever is on their feet takes the next step of their own
+  line, or waits at its end, and is floored exactly if they're in reach of a pole that's been turned
+  to that tick. They stay down for the whole daze. A rider is wherever their animal is, from the tick
+  after they sit. Nobody is hit by a pole that's somewhere else. A brass ring is grabbed at the first
+  tick at which it's in reach.
+- There are 30 ticks a second, so the merest graze between two of them is a miss.
+
+**There's one seat fewer each round.**
+
+- Proved: the first round has five animals, and each later one has one fewer, which are those of the
+  rivals who are left. A win puts out just the rival with no seat, who never comes back, and takes no
+  ticket. A loss takes one ticket and keeps the same round. A round is counted once.
+- Only tested, after every event in the page tests: the page settles a round as it showed it, and its
+  line starts at "You" and ends with the music or before.
 
 These are proved too:
 
+- The story of a round, which the pictures and the score come from, has the places, bumps, seats and
+  brass rings of the round that was run. Before it's run, the player is shown on the line as it's
+  drawn. The words, the list of seats and how much of a line is painted are only tested.
 - No line goes through the organ, leaves the boardwalk or has an overlong stride. Each step is
-  checked as it's added. That a line does reach where you point is only tested.
-- A round is counted once. A loss takes one ticket, and a win takes none and puts one rival out.
+  checked as it's added. Drawing on never changes the line so far. That a line does reach where you
+  point, and that a wait is as long as it says, are only tested.
 - A win's receipt always adds up to more than nothing. The amounts are only tested.
 
 Every round has a perfect dash, which gets a seat and all three brass rings and hits no pole. That's
 checked on every deal, by running it, and you can watch it once the round is over. That dealing
-always finds such a round is only tested. The notes of the sound are tested, but nobody has
-listened to them.
+always finds a round that passes its checks is only tested. The notes of the sound are tested, but
+nobody has listened to them.
 
 ## What the brief left open
 
@@ -61,9 +91,10 @@ listened to them.
 - You arrive at an animal when it's in reach while you stand at the end of your line, and then you
   ride it until the music stops. Walking past one doesn't count, except at the moment when the
   music stops, when being beside it is enough.
-- A pole floors you for 0.7 seconds. Walkers pass through each other, and through the faint horses
-  that already have riders.
-- A rival whose animal you take waits where they are, and may take another's as it comes by.
+- A pole floors you for 0.7 seconds. None hits you while you're down, or in the saddle. Walkers pass
+  through each other, and through the faint horses that already have riders.
+- A rival whose animal you take waits where they are, and may take another's as it comes by. A tie
+  between two rivals goes to the one who's listed first.
 
 ## The code
 
