@@ -68,6 +68,14 @@ test "Wait adds time but no distance, and taking hold of the tip again keeps it"
   expect text_of(tab, "#line-time") == "2.40s"
 }
 
+test "pressing Wait at the end of a winning line doesn't lose the seat" {
+  tab = open_fair()
+  draw(tab, [at(3250, 90)])
+  for _ in 0..10 { tab.press("w") }
+  expect text_of(tab, "#line-time") == "4.00s"
+  expect text_of(tab, "#ending") == "You reach the Pony at 2.00s, 4.20s before Bruno."
+}
+
 test "a line can't outlast the music" {
   tab = open_fair()
   draw(tab, [at(9000, 0), at(9000, 270), at(9000, 180)])

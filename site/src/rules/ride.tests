@@ -18,6 +18,12 @@ test "someone who waits takes the animal that comes by, and rides on with it" {
   expect ride.last().player().spot == at(7300, 150)
 }
 
+test "someone whose line ends in a wait takes the animal that comes by during it" {
+  var route = walk_in(60, 20)
+  route.pause(60, 150)
+  expect seats(Ride(duel(60), route)) == [seat(0, 53), none]
+}
+
 test "a rival who's robbed can take another's animal" {
   var round = duel(60)
   round.rivals.push(Rival { character: :otto, route: walk_in(120, 140), mount: on_outer(340) })
