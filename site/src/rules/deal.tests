@@ -54,6 +54,25 @@ test "whatever the player draws, every animal ends up with exactly one rider" (
   }
 }
 
+test "a wait at the end of any line changes nothing, since the player would stand there anyway" (
+  seed: u32,
+  level: Level,
+  moves: List<Move>,
+  wait: u8,
+) {
+  set_time_limit(120s)
+  round = deal(seed, level, survivors(seed, level)).round
+  var route = drawn(round, moves)
+  plain = Ride(round, route)
+  route.pause(wait, round.music)
+  waited = Ride(round, route)
+  expect waited.bumps() == plain.bumps() and waited.grabs(round) == plain.grabs(round)
+  for i, walker in plain.last().walkers {
+    expect waited.last().walkers[i].seat == walker.seat
+    expect waited.trail(i) == plain.trail(i)
+  }
+}
+
 test "a run isn't clear if a pole, the music or another animal could keep a rival from theirs" {
   zita = duel(60).rivals[0]
   expect is_run_clear(duel(60), 0)

@@ -1,11 +1,11 @@
 // What follows over a whole round from the rulebook's rules for each tick.
 import ./carousel { Tick }
 import ./crowd { Crowd }
-import ./round { Round }
+import ./round { Round, animal_reach }
 import ./route { Route }
 import ./rulebook {
   has_clear_run, has_rider, is_arriving, is_fair_to, is_played, is_riding, is_well_laid,
-  touches_pole,
+  touches_pole, whereabouts,
 }
 import ./walker { Walker, daze_ticks }
 
@@ -123,6 +123,43 @@ pub proof fn earliest_arrival_wins(
   } by {
     seat_is_kept(crowds, route, round, i, round.music)
   }
+}
+
+// An empty animal never passes a player who's on their feet and has nowhere left to walk. This is
+// worded by where they stand, and not by `is_arriving`, so that it checks that rule too.
+pub proof fn no_empty_animal_passes_by(
+  crowds: [Crowd],
+  route: Route,
+  round: Round,
+  animal: Int,
+  tick: Tick,
+) {
+  require is_played(crowds, route, round), 1 <= tick <= round.music
+  require 0 <= animal < round.rivals.size
+
+  spec player = crowds[tick].walkers[0]
+  spec place = whereabouts(round.rivals[animal].mount, round, tick)
+  claim if player.daze == 0
+      and (every step in player.steps..route.spots.size { route.spots[step] == player.spot })
+      and player.spot.distance_to(place) <= animal_reach
+      and not has_rider(crowds[tick - 1].walkers, animal) {
+    player.seat is not none
+  }
+
+  tip_is_known(crowds, route, round, tick)
+  prove is_fair_to(0, crowds[tick - 1].walkers, crowds[tick].walkers, round, tick)
+}
+
+proof fn tip_is_known(crowds: [Crowd], route: Route, round: Round, tick: Tick) {
+  require is_played(crowds, route, round), 1 <= tick <= round.music
+
+  spec player = crowds[tick].walkers[0]
+  claim if player.seat is none
+      and (every step in player.steps..route.spots.size { route.spots[step] == player.spot }) {
+    player.is_at_tip
+  }
+
+  if tick > 1 { tip_is_known(crowds, route, round, tick - 1) }
 }
 
 // An animal has a rider from the tick at which its rival is due, if not before.
