@@ -47,7 +47,8 @@ constants, such as each reach. Those are only tested. No proof says that the cod
 - Proved, for any round and any line: no animal ever has two riders, and a rider is never unseated. A
   seat only goes to someone who has the animal in reach where it is at that tick, while they stand at
   the end of their line or as the music stops. Nobody who's left standing there loses it to a later
-  arrival, and the player doesn't lose it to a tie.
+  arrival, and the player doesn't lose it to a tie. No empty animal passes a player who's on their
+  feet and has nowhere left to walk.
 - Proved, for any round that's dealt and any line: when the music stops, every animal has exactly one
   rider, and exactly one walker has no seat.
 - Checked on every deal: each rival's line misses the poles and ends in time, beside their own animal
@@ -89,8 +90,8 @@ nobody has listened to them.
 
 - You walk your line as it's seen from above. The rings slide under you and don't carry you.
 - You arrive at an animal when it's in reach while you stand at the end of your line, and then you
-  ride it until the music stops. Walking past one doesn't count, except at the moment when the
-  music stops, when being beside it is enough.
+  ride it until the music stops. That includes any wait that the line ends with. Walking past one
+  doesn't count, except at the moment when the music stops, when being beside it is enough.
 - A pole floors you for 0.7 seconds. None hits you while you're down, or in the saddle. Walkers pass
   through each other, and through the faint horses that already have riders.
 - A rival whose animal you take waits where they are, and may take another's as it comes by. A tie

@@ -65,7 +65,7 @@ fn is_run_clear(round: Round, rival: Int) -> Bool {
 
   route = round.rivals[rival].route
   due = route.ticks()
-  if not 1 <= due <= round.music { return false }
+  if not 1 <= due <= round.music or route.is_at_tip(due - 1) { return false }
   for tick in 1..=due {
     if round.is_on_pole(route.after(tick), tick) { return false }
   }

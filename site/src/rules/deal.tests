@@ -85,6 +85,12 @@ test "a run isn't clear if a pole, the music or another animal could keep a riva
   )
 }
 
+test "a run isn't clear if it ends in a wait, since the rival would sit before they're due" {
+  var round = duel(60)
+  round.rivals[0].route.pause(1, round.music)
+  expect not is_run_clear(round, 0)
+}
+
 test "a dash isn't perfect if it's late, hits a pole or misses a brass ring" {
   round = Round { ..duel(60), brass: [on_outer(25)] }
   sound = Deal { round, perfect_dash: walk_in(60, 20) }

@@ -42,6 +42,11 @@ pub fn Route.tip(self) -> Spot { @spots[@ticks()] }
 // Where someone is after this many steps. They wait at the tip once they've reached it.
 pub fn Route.after(self, steps: Tick) -> Spot { @spots[min(steps, @ticks())] }
 
+// Whether someone who has taken this many steps has nothing left to do but wait.
+pub fn Route.is_at_tip(self, steps: Tick) -> Bool {
+  @spots[min(steps, @ticks())..].all(spot => spot == @tip())
+}
+
 // Drawing on leaves what's been drawn as it was, and adds no step after the music has stopped.
 spec fn is_drawn_on(before: [Spot], after: [Spot], music: Tick) -> Bool {
   before.size <= after.size <= max(before.size, music + 1) and after[..before.size] == before

@@ -36,7 +36,8 @@ pub spec fn is_lined_up(walkers: [Walker], round: Round) -> Bool {
 }
 
 // One tick on foot. Someone who's on the floor stays there. Anyone else takes the next step of
-// their line, if it has one, and is floored exactly if a pole is there at this tick.
+// their line, if it has one, and is floored exactly if a pole is there at this tick. They're at its
+// tip once no later step goes anywhere.
 pub spec fn is_walked(
   before: Walker,
   after: Walker,
@@ -52,7 +53,7 @@ pub spec fn is_walked(
   } else {
     after.steps == (if before.steps + 1 < line.size { before.steps + 1 } else { line.size - 1 })
       and after.spot == line[after.steps]
-      and after.is_at_tip == (after.steps == line.size - 1)
+      and after.is_at_tip == (every step in after.steps..line.size { line[step] == after.spot })
       and after.daze == (if touches_pole(after.spot, round, tick) { daze_ticks } else { 0 })
   }
 }
@@ -150,11 +151,12 @@ spec fn touches_brass(crowd: Crowd, brass: Fixture, round: Round, tick: Tick) ->
 }
 
 // Nothing can keep this rival from their animal. Their line misses every pole, and ends before the
-// music does, with their own animal in reach and no other.
+// music does, on a stride that leaves their own animal in reach and no other.
 pub spec fn has_clear_run(rival: Int, round: Round) -> Bool {
   line = round.rivals[rival].route.spots
   due = line.size - 1
   1 <= due <= round.music
+    and line[due - 1] != line[due]
     and (every tick in 1..=due { not touches_pole(line[tick], round, tick) })
     and every animal, other in round.rivals {
       (line[due].distance_to(whereabouts(other.mount, round, due)) <= animal_reach)

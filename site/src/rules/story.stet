@@ -12,7 +12,7 @@ import ./walker { Seat }
 pub data Track {
   // Where the walker is at each tick, as seen from above.
   spots: List<Spot>,
-  // The tick at which they stop walking.
+  // The tick at which their line runs out, waits and all, or at which they sit if that's sooner.
   walked: Tick,
   bumps: List<Tick> = [],
   seat: Seat? = none,
@@ -85,25 +85,28 @@ pub fn Story.of(round: Round, route: Route) -> Story {
     outcomes.one_is_left_standing(ride.crowds, route, round)
   }
 
-  rivals = List.filled_by(round.rivals.size, i => track_of(ride, i + 1))
+  rivals = List.filled_by(round.rivals.size, i => track_of(ride, i + 1, round.rivals[i].route))
   prove rivals.map(track => track.seat) == walkers[1..].map(walker => walker.seat)
   prove rivals.count(track => track.seat is none)
     == walkers[1..].count(walker => walker.seat is none)
   Story {
-    player: track_of(ride, 0),
+    player: track_of(ride, 0, route),
     rivals,
     grabs: ride.grabs(round),
     first_arrival: ride.first_arrival(round),
   }
 }
 
-fn track_of(ride: Ride, walker: Int) -> Track {
+fn track_of(ride: Ride, walker: Int, route: Route) -> Track {
   claim is_track_of(result, walker, ride.crowds)
+
+  walked = ride.crowds.find_where(crowd => {
+    crowd.walkers[walker].steps == route.ticks() or crowd.walkers[walker].seat is not none
+  })
 
   Track {
     spots: ride.trail(walker),
-    walked: ride.crowds.find_where(crowd => crowd.walkers[walker].is_at_tip)
-      else (ride.crowds.size - 1),
+    walked: walked else (ride.crowds.size - 1),
     bumps: ride.bumps(walker: walker),
     seat: ride.last().walkers[walker].seat,
   }

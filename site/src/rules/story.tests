@@ -13,3 +13,11 @@ test "a plan follows the line, and doesn't say how it ends" {
   expect story.player.spots == plan.player.spots and story.player.walked == 20
   expect story.player.bumps == [47] and story.grabs == [some(30)]
 }
+
+// The dashed circles and the pin on the timeline go by this tick. The animal comes by at 53.
+test "a line runs to the end of its last wait, unless the player has sat by then" {
+  (wait, walked) = each((12, 32), (60, 53))
+  var route = walk_in(60, 20)
+  route.pause(wait, 150)
+  expect Story.of(duel(60), route).player.walked == walked
+}

@@ -14,6 +14,7 @@ pub data Seat { animal: Size, since: Tick }
 pub data Walker {
   spot: Spot,
   steps: Tick = 0,
+  // They stand where their line ends, though it may have a wait still to run.
   is_at_tip: Bool = false,
   // How many more ticks they'll spend on the floor.
   daze: Tick = 0,
@@ -36,7 +37,7 @@ pub fn Walker.walk(edit self, route: Route, round: Round, tick: Tick) {
 
   @steps = min(@steps + 1, route.ticks())
   @spot = route.after(@steps)
-  @is_at_tip = @steps == route.ticks()
+  @is_at_tip = route.is_at_tip(@steps)
   if round.is_on_pole(@spot, tick) { @daze = daze_ticks }
 }
 
