@@ -106,3 +106,20 @@ test "the two pictures keep in step while the music plays" {
     last_tick = tick
   }
 }
+
+// Reads a short arc of the second picture, which is long enough to span a gap between two dashes.
+fn arc_at(tab: BrowserTab, spot: Spot) -> List<Text> {
+  step = 630_000 / spot.radius
+  [-step, 0, step].map(turn => color_at(tab, "#riding", spot, turn: turn))
+}
+
+// This line ends at tick 42. A pole comes round at 135, and an animal at 162.
+test "a ring's view shows a long wait running into a pole" {
+  tab = open_fair(carousel: 32)
+  tab.click("Middle")
+  before_pole = at(5100, 90).turned(-124 * 126)
+  blank = arc_at(tab, before_pole)
+  draw(tab, [at(5050, 90)])
+  expect text_of(tab, "#tally").ends_with("hit 1 pole.")
+  expect arc_at(tab, before_pole) != blank
+}
