@@ -3,7 +3,10 @@ import test_tabs { BrowserTab, css, wait }
 import ./helpers {
   color_at, draw, first_deal, open_fair, pixel, play_music, players_hat, text_of, trace,
 }
-import ./rules/carousel { Fixture }
+import ./rules/carousel { Fixture, Ring }
+import ./rules/game { Game }
+import ./rules/ride { Ride }
+import ./rules/route { Route }
 import ./rules/samples { at }
 import ./rules/spot { Point, Spot }
 
@@ -122,4 +125,30 @@ test "a ring's view shows a long wait running into a pole" {
   draw(tab, [at(5050, 90)])
   expect text_of(tab, "#tally").ends_with("hit 1 pole.")
   expect arc_at(tab, before_pole) != blank
+}
+
+// A ring's things reach past its edge, so its view needs the line even where that's off its boards.
+// These lines end on each lane and near two edges, and have bumps, a seat or no seat.
+test "each ring's view shows the line for as long as the player is on foot" {
+  set_time_limit(120s)
+  tip = at(each(7250, 6250, 5050, 3850, 2850), 90)
+  tab = open_fair(carousel: 32)
+  round = Game(32).deal.round
+  var route = Route(round.start)
+  route.head_for(tip, round.music)
+  ride = Ride(round, route)
+
+  // These stop short of the start, which "You" is painted over.
+  last = (ride.player_seat()?.since else round.music) - 2
+  ticks = List.filled_by(last / 20, i => last - 20 * i)
+
+  for ring in Ring.all {
+    spots = ticks.map(tick => ride.trail(0)[tick].turned(-round.carousel.speed(ring) * tick))
+    tab.click(ring.title)
+    blank = spots.map(spot => arc_at(tab, spot))
+    draw(tab, [tip])
+    tab.click(ring.title)
+    for i, spot in spots { expect arc_at(tab, spot) != blank[i] }
+    tab.click("Clear")
+  }
 }
