@@ -14,7 +14,8 @@ It's written in Stet, whose pages are experimental. It has only been tried in Ch
 1. **Draw** a line from "You" over the still picture. Dashed circles show where the animals and the
    brass rings will be when you reach its end. Press on the line to draw again from there.
 2. **Check** the second picture. It rides one ring, which stands still while your line bends into
-   loops, so you can see which of that ring's poles you'd hit. The time slider moves both pictures.
+   loops, so you can see which of that ring's poles you'd hit. Dashes carry the line on while you
+   wait at its end. The time slider moves both pictures.
 3. **Start the music.** If you get a seat, one rival is out and the next round has a seat fewer. If
    you don't, you spend one of three tickets and try the round again. There are five rounds.
 

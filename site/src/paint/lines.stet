@@ -22,12 +22,14 @@ pub fn rival(pen: Pen, camera: Camera, track: Track, color: Str) {
   hoop(pen, end, 170.0, color, 80.0)
 }
 
-// To a rider, someone who waits at the tip of their line drifts on round the ring.
-pub fn waiting(pen: Pen, camera: Camera, track: Track) {
+// To a rider, someone who waits at the tip of their line drifts on round the ring, and meets
+// what's in the way until they sit or the music stops.
+pub fn player_and_wait(pen: Pen, camera: Camera, track: Track) {
   if track.walked == 0 { return }
   until = track.seat?.since else (track.spots.size - 1)
-  trace(pen, camera, track, track.walked, min(until, track.walked + 2 * ticks_per_second))
+  trace(pen, camera, track, track.walked, until)
   dashed(pen, 200.0, () => stroke(pen, cream, 70.0))
+  player(pen, camera, track)
 }
 
 pub fn player(pen: Pen, camera: Camera, track: Track) {

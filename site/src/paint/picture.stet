@@ -74,9 +74,6 @@ fn plans_from_ring(pen: Pen, camera: Camera, scene: Scene, ring: Ring) {
     })
   }
 
-  brush.faded(pen, 0.55, () => lines.player(pen, camera, scene.story.player))
-  scenery.only_on(pen, ring, () => {
-    lines.waiting(pen, camera, scene.story.player)
-    lines.player(pen, camera, scene.story.player)
-  })
+  brush.faded(pen, 0.55, () => lines.player_and_wait(pen, camera, scene.story.player))
+  scenery.only_on(pen, ring, () => lines.player_and_wait(pen, camera, scene.story.player))
 }
