@@ -40,6 +40,13 @@ test "the help opens and closes, and keeps the keys from the game" {
   expect not tab.is_visible("Back to the fair") and text_of(tab, "#line-time") == "0.00s"
 }
 
+test "on a phone, the help opens at its first step" {
+  tab = open_fair()
+  tab.resize(390, 700)
+  tab.click("How to play")
+  expect tab.bounding_box(test_tabs.css("b", text: "Draw your dash.")).y > 0.0
+}
+
 test "muting outlasts a reload" {
   tab = open_fair()
   tab.click("Turn the sound off")
