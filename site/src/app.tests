@@ -47,6 +47,10 @@ test "on a phone, the help opens at its first step" {
   expect tab.bounding_box(test_tabs.css("b", text: "Draw your dash.")).y > 0.0
 }
 
+test "the help opens at its top in any window" {
+  helpers.expect_dialog_opens_at_its_top(open_fair(), "How to play")
+}
+
 test "muting outlasts a reload" {
   tab = open_fair()
   tab.click("Turn the sound off")

@@ -13,9 +13,11 @@ test "five perfect dashes win the game, and the best score is kept" {
     trace(tab, game.deal.perfect_dash)
     play_music(tab)
     win_round(edit game)
-    tab.click(if round < 5 { "Next round" } else { "See your scorecard" })
+    if round < 5 { tab.click("Next round") }
   }
 
+  helpers.expect_dialog_opens_at_its_top(tab, "See your scorecard")
+  tab.click("See your scorecard")
   expect tab.is_visible("The last one riding!")
   expect text_of(tab, "#total") == "2,000 points on carousel no. 12. Your best is 2,000."
   for i, row in tab.texts(css("tbody tr")) {
