@@ -110,7 +110,7 @@ canvas { display: block; width: 100%; aspect-ratio: 1; user-select: none }
   to { scale: 1.4; opacity: 0 }
 }
 
-dialog h2 { margin-bottom: 0.8rem; color: var(--gold); font-size: 1.4rem }
+dialog h2 { margin-bottom: 0.8rem; color: var(--gold); font-size: 1.4rem; outline: none }
 
 .help { width: 52rem; max-width: calc(100vw - 1.5rem) }
 .help .columns > ol { flex: 3 1 22rem }

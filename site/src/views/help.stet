@@ -8,7 +8,8 @@ import ../state/commands
 
 pub view Help(on.close) {
   <dialog.Dialog class="help" aria-label="How to play" on.close={on.close()}>
-    <h2>"How to play"</h2>
+    // A dialog scrolls to whatever gets the focus, so that has to be at its top.
+    <h2 tabindex="-1" autofocus>"How to play"</h2>
     <div class="columns">
       <Steps/>
       <div>

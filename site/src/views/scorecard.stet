@@ -41,7 +41,7 @@ pub view Scorecard(on.close) {
     <div class="parade">
       for i, win in progress.current.wins key i { <Portrait character={win.robbed}/> }
     </div>
-    <h2>
+    <h2 tabindex="-1" autofocus>
       if progress.current.rivals.is_empty() { "The last one riding!" } else { "Out of tickets" }
     </h2>
     <p id="total">
@@ -52,7 +52,7 @@ pub view Scorecard(on.close) {
     <div class="row">
       <button on.click={copy_challenge()}><Icon name={icons.link}/>"Copy a challenge"</button>
       <button on.click={session.start_game(progress.current.seed)}>"Same carousel"</button>
-      <button class="primary" autofocus on.click={session.start_game(progress.random_seed())}>
+      <button class="primary" on.click={session.start_game(progress.random_seed())}>
         "New carousel"
       </button>
     </div>
