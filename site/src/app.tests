@@ -66,6 +66,12 @@ test "the page fits a phone and a tablet" {
   }
 }
 
+test "all three rings' tabs can be seen on a small phone" {
+  tab = open_fair()
+  tab.resize(320, 568)
+  expect not tab.overflows_horizontally(test_tabs.css("[role=tablist]"))
+}
+
 test "nothing breaks under random presses" {
   set_time_limit(120s)
   tab = open_fair()
