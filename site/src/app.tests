@@ -58,11 +58,13 @@ test "muting outlasts a reload" {
   expect tab.is_visible("Turn the sound on")
 }
 
-test "the page fits a phone and a tablet" {
+// The three layouts are at their narrowest at 320, 704 and 992.
+test "the page and its controls fit a phone, a tablet and a small laptop" {
   tab = open_fair()
-  for width in [340, 390, 720, 1000] {
+  parts = ["html", "header", "header *", "footer", "footer *", ".timeline", ".booth", ".booth *"]
+  for width in [320, 340, 390, 704, 720, 992, 1000] {
     tab.resize(width, 800)
-    expect not tab.overflows_horizontally(test_tabs.css("html"))
+    for part in parts { expect not tab.overflows_horizontally(test_tabs.css(part)) }
   }
 }
 
