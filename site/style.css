@@ -60,7 +60,8 @@ h1 small { color: var(--foreground); font-size: 0.62em; font-style: italic; font
 .view > footer { justify-content: center }
 .view h2 { font-size: 1.05rem; white-space: nowrap }
 .view label { font-size: 0.85rem }
-.view [role=tablist] { margin: 0 }
+.view [role=tablist] { margin: 0; gap: 0.6rem }
+.view [role=tab] { gap: 0.2rem }
 .view [role=tabpanel] { margin: 0; padding: 0 }
 
 b { color: var(--foreground); font-variant-numeric: tabular-nums }

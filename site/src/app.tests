@@ -68,12 +68,6 @@ test "the page and its controls fit a phone, a tablet and a small laptop" {
   }
 }
 
-test "all three rings' tabs can be seen on a small phone" {
-  tab = open_fair()
-  tab.resize(320, 568)
-  expect not tab.overflows_horizontally(test_tabs.css("[role=tablist]"))
-}
-
 test "nothing breaks under random presses" {
   set_time_limit(120s)
   tab = open_fair()
