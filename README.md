@@ -74,6 +74,7 @@ constants, such as each reach. Those are only tested. No proof says that the cod
 
 These are proved too:
 
+- In every round that's dealt, all three rings turn, and no two at the same rate.
 - The story of a round, which the pictures and the score come from, has the places, bumps, seats and
   brass rings of the round that was run. Before it's run, the player is shown on the line as it's
   drawn. The words, the list of seats and how much of a line is painted are only tested.

@@ -7,7 +7,7 @@ import ./curve
 import ./ride { Ride }
 import ./round { Rival, Round, animal_reach, pole_reach }
 import ./route { Route }
-import ./rulebook { has_clear_run, is_well_laid }
+import ./rulebook { has_clear_run, is_well_laid, turns_at_different_rates }
 import ./spot { Spot, full_turn }
 
 pub const brass_per_round = 3
@@ -32,6 +32,7 @@ pub fn deal(seed: Int, level: Level, characters: [Character]) -> Deal {
 
   claim result.round.rivals.map(rival => rival.character) == characters
   claim is_well_laid(result.round)
+  claim turns_at_different_rates(result.round.carousel)
 
   var rng = random.stream(seed, level)
   loop {
@@ -81,6 +82,7 @@ fn is_run_clear(round: Round, rival: Int) -> Bool {
 fn propose(edit rng: Rng, level: Level, characters: [Character]) -> Deal? {
   claim if result is some(found) {
     found.round.rivals.map(rival => rival.character) == characters
+      and turns_at_different_rates(found.round.carousel)
   }
 
   var round = Round { carousel: random_carousel(edit rng, level), music: 0, start: player_start }

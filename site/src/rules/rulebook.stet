@@ -1,12 +1,21 @@
 // The rules of a round, as the claims state them. They're written out here apart from the code that
 // runs a round, and call none of its helpers, so that one slip can't change both. All that they
 // share with it is the geometry of a Spot, the rings' speeds and the constants.
-import ./carousel { Fixture, Tick }
+import ./carousel { Carousel, Fixture, Ring, Tick }
 import ./crowd { Crowd }
 import ./round { Round, animal_reach, brass_reach, pole_reach }
 import ./route { Route }
 import ./spot { Spot }
 import ./walker { Walker, daze_ticks }
+
+// Every ring turns, and no two are as fast as each other, whichever way they go.
+pub spec fn turns_at_different_rates(carousel: Carousel) -> Bool {
+  every ring: Ring {
+    carousel.speed(ring) != 0 and every other: Ring {
+      other == ring or carousel.speed(other).abs() != carousel.speed(ring).abs()
+    }
+  }
+}
 
 // A fixture has been carried round by its own ring, once for every tick so far.
 pub spec fn whereabouts(fixture: Fixture, round: Round, tick: Tick) -> Spot {
