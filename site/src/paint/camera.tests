@@ -24,14 +24,15 @@ test "at any instant, the two pictures agree about a walker to within 6 mm" (
   part: u8,
 ) {
   // This walker hurries round the fence, where a turn moves them the farthest.
-  spots = List.filled_by(longest_tune + 1, step => at(9600, 0).turned(59 * step))
+  pace = each(59, -59)
+  spots = List.filled_by(longest_tune + 1, step => at(9600, 0).turned(pace * step))
   track = Track { spots, walked: longest_tune }
   time = instant(tick, part)
   from_above = Camera { carousel: fastest, viewpoint: :above, time }.walker(track)
   from_ring = Camera { carousel: fastest, viewpoint: :riding(ring), time }.walker(track)
   turn = F64(fastest.speed(ring)) * time
-  expect (from_above - true_place(at(9600, 0), 59.0 * time)).length() < 0.2
-  expect (from_ring - true_place(at(9600, 0), 59.0 * time - turn)).length() < 5.8
+  expect (from_above - true_place(at(9600, 0), F64(pace) * time)).length() < 0.2
+  expect (from_ring - true_place(at(9600, 0), F64(pace) * time - turn)).length() < 5.8
 }
 
 test "at any instant, a fixture turns with its ring, and stands still to that ring's rider" (

@@ -20,9 +20,11 @@ fn game_at(round: Round) -> Game {
 }
 
 test "there's one seat fewer each round, until the player has beaten everyone" {
-  var game = Game(each(1..=10))
+  seed = each(1..=10)
+  var game = Game(seed)
   for round in 1..=5 {
     expect game.round_number() == round and game.deal.round.rivals.size == 6 - round
+    expect game.deal == deal(seed, round - 1, game.rivals)
     expect not game.is_over()
     play_perfectly(edit game)
     expect game.round_number() == round
