@@ -9,6 +9,19 @@ animal has a rival running for it. Draw a dash that gets you to one first.
 
 It's written in Stet, whose pages are experimental. It has only been tried in Chromium.
 
+## Questions for the owner
+
+1. **Should seats be taken while the music plays, or only when it stops?** They're taken as people
+   arrive, and every animal has a rider before the music stops. So a line that's timed to meet an
+   animal just as it stops always loses. The alternative is that nobody sits until then.
+2. **Should standing beside an empty animal in the middle of a line count as arriving?** It doesn't,
+   so you can wait for a pole and go on to a brass ring. The alternative is that any wait seats you.
+3. **Should a game outlast a reload?** It doesn't: the line, the rounds won and the tickets go
+   without a warning, and so does the carousel unless the address names it. The alternative is to
+   save the game, and decide what a link or a second tab does to it.
+4. **Should Undo have a Redo, and should the perfect dash lead back to your own?** Neither does, so
+   an undone stroke, or the replay and receipt of your own dash, can't be brought back.
+
 ## How to play
 
 1. **Draw** a line from "You" over the still picture. Dashed circles show where the animals and the
@@ -22,8 +35,8 @@ It's written in Stet, whose pages are experimental. It has only been tried in Ch
 A fortune teller shows how your line will end while you draw it. She's free in the first round, and
 after that takes half of the round's points. "How to play" lists the points and the keys, and the
 whole game can be played by keyboard. An address such as `?carousel=12` always deals the same
-rounds, as long as the same rivals go out. The browser keeps your best score and whether the sound
-is on, but a reload begins a new game.
+rounds, as long as the same rivals go out. The numbers run from 1 to 99999, and any other gets a
+random carousel. The browser keeps your best score and whether the sound is on.
 
 ## The rules, and how they're kept
 
@@ -62,7 +75,8 @@ constants, such as each reach. Those are only tested. No proof says that the cod
   to that tick. They stay down for the whole daze. A rider is wherever their animal is, from the tick
   after they sit. Nobody is hit by a pole that's somewhere else. A brass ring is grabbed at the first
   tick at which it's in reach.
-- There are 30 ticks a second, so the merest graze between two of them is a miss.
+- There are 30 ticks a second, so a graze between two of them is a miss. The deepest one found in
+  30,000 random lines came 18 mm into a pole's reach of 450.
 
 **There's one seat fewer each round.**
 
@@ -93,7 +107,8 @@ nobody has listened to them.
 - You walk your line as it's seen from above. The rings slide under you and don't carry you.
 - You arrive at an animal when it's in reach while you stand at the end of your line, and then you
   ride it until the music stops. That includes any wait that the line ends with. Walking past one
-  doesn't count, except at the moment when the music stops, when being beside it is enough.
+  doesn't count. Being beside one as the music stops would be enough, but no round that's dealt has
+  an empty one left by then.
 - A pole floors you for 0.7 seconds. None hits you while you're down, or in the saddle. Walkers pass
   through each other, and through the faint horses that already have riders.
 - A rival whose animal you take waits where they are, and may take another's as it comes by. A tie
