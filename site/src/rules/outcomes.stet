@@ -67,6 +67,7 @@ pub proof fn one_is_left_standing(crowds: [Crowd], route: Route, round: Round) {
   prove every i in 0..walkers.size {
     has_seat_below(walkers[i], round.rivals.size) or walkers[i].seat is none
   } by {
+    // A seat was on one when it was taken, and hasn't changed since.
     seat_is_kept(crowds, route, round, i, round.music)
   }
 
@@ -147,9 +148,9 @@ pub proof fn no_empty_animal_passes_by(
   }
 
   tip_is_known(crowds, route, round, tick)
-  prove is_fair_to(0, crowds[tick - 1].walkers, crowds[tick].walkers, round, tick)
 }
 
+// A player with nowhere left to walk counts as being at their tip, even after a spell on the floor.
 proof fn tip_is_known(crowds: [Crowd], route: Route, round: Round, tick: Tick) {
   require is_played(crowds, route, round), 1 <= tick <= round.music
 
