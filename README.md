@@ -9,19 +9,6 @@ animal has a rival running for it. Draw a dash that gets you to one first.
 
 It's written in Stet, whose pages are experimental. It has only been tried in Chromium.
 
-## Questions for the owner
-
-1. **Should seats be taken while the music plays, or only when it stops?** They're taken as people
-   arrive, and every animal has a rider before the music stops. So a line that's timed to meet an
-   animal just as it stops always loses. The alternative is that nobody sits until then.
-2. **Should standing beside an empty animal in the middle of a line count as arriving?** It doesn't,
-   so you can wait for a pole and go on to a brass ring. The alternative is that any wait seats you.
-3. **Should a game outlast a reload?** It doesn't: the line, the rounds won and the tickets go
-   without a warning, and so does the carousel unless the address names it. The alternative is to
-   save the game, and decide what a link or a second tab does to it.
-4. **Should Undo have a Redo, and should the perfect dash lead back to your own?** Neither does, so
-   an undone stroke, or the replay and receipt of your own dash, can't be brought back.
-
 ## How to play
 
 1. **Draw** a line from "You" over the still picture. Dashed circles show where the animals and the
@@ -37,6 +24,32 @@ after that takes half of the round's points. "How to play" lists the points and 
 whole game can be played by keyboard. An address such as `?carousel=12` always deals the same
 rounds, as long as the same rivals go out. The numbers run from 1 to 99999, and any other gets a
 random carousel. The browser keeps your best score and whether the sound is on.
+
+## Rings that grip
+
+No ring grips in round 1, the inner does in round 2, the inner and middle in round 3, and all three
+in rounds 4 and 5. A place on a border belongs to the ring inside it. The boardwalk never grips.
+
+- Whoever stands on a gripping ring, player or rival, turns with it. Standing is a Wait, or any tick
+  after the line's last step. Walking is the same on any ring.
+- A Wait there adds 0.2s of arc to the line, which may be faster than walking. Drawing goes on from
+  the arc's end, and the arrow keys steer from the way that it was heading.
+- Someone who's floored lies where they fell, as seen from above. The rest of their line, arcs
+  included, follows as drawn, late.
+- You arrive once you have nowhere left to walk. A Wait at the end of the line counts, and one in
+  its middle doesn't.
+
+## What's said of a miss
+
+It's said after the music, or by the fortune teller, and never sooner.
+
+- If you arrive at an animal that's taken, you're told how late you were.
+- Otherwise it's "You miss the Stag by 0.45 m." Of the empty animals on the ring where you stop,
+  that's the one that comes nearest while you're on your feet with nowhere left to walk, and how far
+  out of reach it is then, rounded up to a centimeter. Of equals, it's the first listed. An animal
+  still counts as empty at the tick when its rival sits, since a tie would go to you.
+- If there's no such animal or tick, it's "No empty animal comes by…".
+- If the same line would get a seat with no poles in the round, the page adds which, and when.
 
 ## The rules, and how they're kept
 
@@ -104,15 +117,15 @@ nobody has listened to them.
 
 ## What the brief left open
 
-- You walk your line as it's seen from above. The rings slide under you and don't carry you.
+- You walk your line as it's seen from above. The rings slide under you while you walk.
 - You arrive at an animal when it's in reach while you stand at the end of your line, and then you
   ride it until the music stops. That includes any wait that the line ends with. Walking past one
   doesn't count. Being beside one as the music stops would be enough, but no round that's dealt has
   an empty one left by then.
 - A pole floors you for 0.7 seconds. None hits you while you're down, or in the saddle. Walkers pass
   through each other, and through the faint horses that already have riders.
-- A rival whose animal you take waits where they are, and may take another's as it comes by. A tie
-  between two rivals goes to the one who's listed first.
+- A rival whose animal you take stands at the end of their line, and may take another's if it comes
+  by. A tie between two rivals goes to the one who's listed first.
 
 ## The code
 
