@@ -1,3 +1,4 @@
+import crc
 import ./samples { Move, drawn, duel, on_outer, walk_in }
 
 // Any of the rivals may be the ones who are left.
@@ -98,4 +99,25 @@ test "a dash isn't perfect if it's late, hits a pole or misses a brass ring" {
   expect not Deal { round: duel(60), perfect_dash: walk_in(60, 100) }.is_sound()
   expect not Deal { ..sound, round: Round { ..round, poles: [on_outer(35)] } }.is_sound()
   expect not Deal { ..sound, round: Round { ..round, brass: [on_outer(60)] } }.is_sound()
+}
+
+// A checksum of all that's laid out in the first few carousels, at every level.
+fn fingerprint(carousels: Int) -> u32 {
+  var sum: u32 = 0
+  for seed in 1..=carousels {
+    for level in 0..=4 {
+      Deal { round, perfect_dash } = deal(seed, level, survivors(seed, level))
+      fixtures = round.rivals.map(rival => rival.mount) + round.poles + round.brass
+      lines = round.rivals.flat_map(rival => rival.route.spots) + perfect_dash.spots
+      places = (fixtures.map(it => it.home) + lines).map(spot => "{spot.radius},{spot.angle}")
+      speeds = Ring.all.map(ring => "{round.carousel.speed(ring)}")
+      sum = crc.crc32(sum, (speeds + places + ["{round.music}"]).join(" "))
+    }
+  }
+
+  sum
+}
+
+test "the first twenty carousels are dealt as they always have been" {
+  expect fingerprint(20) == 2_255_736_806
 }
