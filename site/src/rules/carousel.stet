@@ -1,4 +1,5 @@
 // The turning rings, and what the fairground looks like to someone who rides one.
+import ./rulebook { after_standing }
 import ./spot { Spot }
 
 pub const ticks_per_second = 30
@@ -25,7 +26,7 @@ pub fn ring_under(spot: Spot) -> Ring? {
 // The angle that a ring turns in a tick. It's negative for one that turns counterclockwise.
 pub type Speed = Int where -1000 <= it <= 1000
 
-pub data Carousel { inner: Speed, middle: Speed, outer: Speed }
+pub data Carousel { inner: Speed, middle: Speed, outer: Speed, gripping: List<Ring> = [] }
 
 pub fn Carousel.speed(self, ring: Ring) -> Speed {
   match ring {
@@ -33,6 +34,19 @@ pub fn Carousel.speed(self, ring: Ring) -> Speed {
     :middle => @middle
     :outer => @outer
   }
+}
+
+// The angle that someone who stands at this spot is carried through in a tick.
+pub fn Carousel.drift(self, spot: Spot) -> Speed {
+  ring = ring_under(spot) else return 0
+  if @gripping.has(ring) { @speed(ring) } else { 0 }
+}
+
+// Where someone who's at this spot ends up, if they stand for this many ticks.
+pub fn Carousel.carry(self, spot: Spot, ticks: Tick = 1) -> Spot {
+  claim result == after_standing(spot, self, ticks)
+
+  spot.turned(@drift(spot) * ticks)
 }
 
 // Something that's bolted to a ring. Its home is where it stands before the music starts.

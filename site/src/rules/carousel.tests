@@ -20,3 +20,15 @@ test "the rings reach from the organ to the rim" {
   expect ring_under(at(rim_radius, 0)) == Ring.outer
   expect ring_under(at(rim_radius + 1, 0)) is none
 }
+
+test "a ring that grips carries whoever stands on it, up to and including its outer edge" {
+  (radius, degrees) = each((2100, 10), (4000, 10), (4001, 350), (6200, 350), (6201, 10))
+  expect Carousel { ..carousel, gripping: [:middle] }.carry(at(radius, 10), ticks: 10)
+    == at(radius, degrees)
+}
+
+test "the boardwalk never grips" {
+  all_gripping = Carousel { ..carousel, gripping: Ring.all }
+  expect all_gripping.carry(at(8400, 10)) == at(8400, 11)
+  expect all_gripping.carry(at(8401, 10)) == at(8401, 10)
+}

@@ -7,7 +7,7 @@ import ./curve
 import ./ride { Ride }
 import ./round { Rival, Round, animal_reach, pole_reach }
 import ./route { Route }
-import ./rulebook { has_clear_run, is_well_laid, turns_at_different_rates }
+import ./rulebook { grips_as_in_round, has_clear_run, is_well_laid, turns_at_different_rates }
 import ./spot { Spot, full_turn }
 
 pub const brass_per_round = 3
@@ -33,6 +33,7 @@ pub fn deal(seed: Int, level: Level, characters: [Character]) -> Deal {
   claim result.round.rivals.map(rival => rival.character) == characters
   claim is_well_laid(result.round)
   claim turns_at_different_rates(result.round.carousel)
+  claim grips_as_in_round(level + 1, result.round.carousel)
 
   var rng = random.stream(seed, level)
   loop {
@@ -83,6 +84,7 @@ fn propose(edit rng: Rng, level: Level, characters: [Character]) -> Deal? {
   claim if result is some(found) {
     found.round.rivals.map(rival => rival.character) == characters
       and turns_at_different_rates(found.round.carousel)
+      and grips_as_in_round(level + 1, found.round.carousel)
   }
 
   var round = Round { carousel: random_carousel(edit rng, level), music: 0, start: player_start }
@@ -113,13 +115,14 @@ fn propose(edit rng: Rng, level: Level, characters: [Character]) -> Deal? {
   Deal { round, perfect_dash }
 }
 
-// Neighbors turn opposite ways, and the inner rings turn faster.
+// Neighbors turn opposite ways, and the inner rings turn faster. Each level makes one more grip.
 fn random_carousel(edit rng: Rng, level: Level) -> Carousel {
   way = if rng.chance(0.5) { 1 } else { -1 }
   Carousel {
     inner: way * (rng.between(190, 220) + 25 * level),
     middle: -way * (rng.between(110, 130) + 15 * level),
     outer: way * (rng.between(60, 75) + 10 * level),
+    gripping: Ring.all.filter(ring => Int(ring) < level),
   }
 }
 

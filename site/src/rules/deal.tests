@@ -30,6 +30,14 @@ test "a seed always deals the same round, and another seed deals another" {
   expect deal(7, 0, Character.all) != deal(8, 0, Character.all)
 }
 
+test "one more ring grips in each round after the first, from the inside out" {
+  gripping = [0, 1, 2, 3, 4].map(level => {
+    deal(7, level, survivors(7, level)).round.carousel.gripping.map(ring => ring.title).join(" ")
+  })
+
+  expect gripping == ["", "Inner", "Inner Middle", "Inner Middle Outer", "Inner Middle Outer"]
+}
+
 // People send each other links, so a change that deals a carousel differently has to be meant.
 test "carousel 12 is dealt as it always has been" {
   first = deal(12, 0, Character.all).round
@@ -38,7 +46,8 @@ test "carousel 12 is dealt as it always has been" {
   expect first.poles.last()?.home == Spot { radius: 7742, angle: 2141 }
 
   last = deal(12, 4, [:bruno]).round
-  expect last.carousel == Carousel { inner: 290, middle: -190, outer: 104 } and last.music == 210
+  expect last.carousel == Carousel { inner: 290, middle: -190, outer: 104, gripping: Ring.all }
+  expect last.music == 210
   expect last.poles.last()?.home == Spot { radius: 7405, angle: 30_104 }
 }
 

@@ -2,7 +2,7 @@
 import ./cast { Character }
 import ./deal { Deal, deal }
 import ./route { Route }
-import ./rulebook { is_well_laid }
+import ./rulebook { grips_as_in_round, is_well_laid }
 import ./score { Score, photo_finish_ticks }
 import ./story { Story }
 
@@ -35,6 +35,7 @@ pub type Game {
   claim @rivals.all_distinct(rival => rival)
   claim every win in @wins { not @rivals.has(win.left_standing) }
   claim is_well_laid(@deal.round)
+  claim grips_as_in_round(@wins.size + Int(@stage != :won), @deal.round.carousel)
 
 pub fn Game.new(seed: Int) -> Game {
   claim result.stage == :open and result.wins.is_empty() and result.tickets == tickets_per_game

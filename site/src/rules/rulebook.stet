@@ -17,6 +17,29 @@ pub spec fn turns_at_different_rates(carousel: Carousel) -> Bool {
   }
 }
 
+pub spec fn grips_as_in_round(number: Int, carousel: Carousel) -> Bool {
+  carousel.gripping.has(:inner) == (number >= 2)
+    and carousel.gripping.has(:middle) == (number >= 3)
+    and carousel.gripping.has(:outer) == (number >= 4)
+}
+
+// A place on a border belongs to the ring inside it. The boardwalk is no ring's.
+pub spec fn is_on(ring: Ring, spot: Spot) -> Bool {
+  match ring {
+    :inner => 1800 <= spot.radius <= 4000
+    :middle => 4000 < spot.radius <= 6200
+    :outer => 6200 < spot.radius <= 8400
+  }
+}
+
+// Someone who stands on a gripping ring turns with it, and anyone else who stands stays put.
+pub spec fn after_standing(spot: Spot, carousel: Carousel, ticks: Tick) -> Spot {
+  match Ring.all.first_where(ring => is_on(ring, spot) and carousel.gripping.has(ring)) {
+    some(ring) => spot.turned(carousel.speed(ring) * ticks)
+    none => spot
+  }
+}
+
 // A fixture has been carried round by its own ring, once for every tick so far.
 pub spec fn whereabouts(fixture: Fixture, round: Round, tick: Tick) -> Spot {
   fixture.home.turned(round.carousel.speed(fixture.ring) * tick)
