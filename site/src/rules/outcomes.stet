@@ -4,8 +4,8 @@ import ./crowd { Crowd }
 import ./round { Round, animal_reach }
 import ./route { Route }
 import ./rulebook {
-  has_clear_run, has_rider, is_arriving, is_fair_to, is_played, is_riding, is_well_laid,
-  touches_pole, whereabouts,
+  as_drawn, has_clear_run, has_only_waits_after, has_rider, is_arriving, is_fair_to, is_played,
+  is_riding, is_well_laid, touches_pole, whereabouts,
 }
 import ./walker { Walker, daze_ticks }
 
@@ -13,13 +13,15 @@ import ./walker { Walker, daze_ticks }
 // they drew says that they'll be.
 pub proof fn line_is_kept_to(crowds: [Crowd], route: Route, round: Round, tick: Tick) {
   require is_played(crowds, route, round), 1 <= tick <= round.music
+  require route.spots.size > 1 or route.spots[0] == round.start
   require every earlier in 1..tick {
-    not touches_pole(route.spots[min(earlier, route.spots.size - 1)], round, earlier)
+    not touches_pole(as_drawn(route, round.carousel, earlier), round, earlier)
       and crowds[earlier].walkers[0].seat is none
   }
 
   spec player = crowds[tick].walkers[0]
-  claim player.steps == min(tick, route.spots.size - 1) and player.spot == route.spots[player.steps]
+  claim player.steps == min(tick, route.spots.size - 1)
+  claim player.spot == as_drawn(route, round.carousel, tick)
   claim (player.daze > 0) == touches_pole(player.spot, round, tick)
 
   if tick > 1 { line_is_kept_to(crowds, route, round, tick - 1) }
@@ -127,7 +129,7 @@ pub proof fn earliest_arrival_wins(
 }
 
 // An empty animal never passes a player who's on their feet and has nowhere left to walk. This is
-// worded by where they stand, and not by `is_arriving`, so that it checks that rule too.
+// worded by what's left of their line, and not by `is_arriving`, so that it checks that rule too.
 pub proof fn no_empty_animal_passes_by(
   crowds: [Crowd],
   route: Route,
@@ -141,7 +143,7 @@ pub proof fn no_empty_animal_passes_by(
   spec player = crowds[tick].walkers[0]
   spec place = whereabouts(round.rivals[animal].mount, round, tick)
   claim if player.daze == 0
-      and (every step in player.steps..route.spots.size { route.spots[step] == player.spot })
+      and has_only_waits_after(player.steps, route)
       and player.spot.distance_to(place) <= animal_reach
       and not has_rider(crowds[tick - 1].walkers, animal) {
     player.seat is not none
@@ -155,10 +157,7 @@ proof fn tip_is_known(crowds: [Crowd], route: Route, round: Round, tick: Tick) {
   require is_played(crowds, route, round), 1 <= tick <= round.music
 
   spec player = crowds[tick].walkers[0]
-  claim if player.seat is none
-      and (every step in player.steps..route.spots.size { route.spots[step] == player.spot }) {
-    player.is_at_tip
-  }
+  claim if player.seat is none and has_only_waits_after(player.steps, route) { player.is_at_tip }
 
   if tick > 1 { tip_is_known(crowds, route, round, tick - 1) }
 }

@@ -1,6 +1,6 @@
 import ./carousel { Fixture }
 import ./round { Rival }
-import ./samples { at, duel, on_outer, walk_in }
+import ./samples { at, duel, gripping, gripping_duel, loose, on_outer, walk_in }
 
 fn seats(ride: Ride) -> List<Seat?> { ride.last().walkers.map(walker => walker.seat) }
 
@@ -20,7 +20,7 @@ test "someone who waits takes the animal that comes by, and rides on with it" {
 
 test "someone whose line ends in a wait takes the animal that comes by during it" {
   var route = walk_in(60, 20)
-  route.pause(60, 150)
+  route.pause(60, loose, 150)
   expect seats(Ride(duel(60), route)) == [seat(0, 53), none]
 }
 
@@ -88,4 +88,47 @@ test "a pole hits from 45 cm away, and a brass ring is in reach from 65" {
 
   ride = Ride(round, Route(round.start))
   expect ride.bumps().size == bumps and ride.grabs(round).count(grab => grab is not none) == grabs
+}
+
+test "someone who stops on a gripping ring turns with it, so its animal never comes by" {
+  ride = Ride(gripping_duel(60), walk_in(60, 20))
+  expect ride.trail(0)[19..=21] == [at(7400, 60), at(7300, 60), at(7300, 61)]
+  expect seats(ride) == [none, seat(0, 90)] and ride.last().player().spot == at(7300, 190)
+}
+
+test "a rival who's robbed on a gripping ring is carried too" {
+  ride = Ride(gripping_duel(60), walk_in(60, 60))
+  expect seats(ride) == [seat(0, 60), none] and ride.trail(1)[100] == at(7300, 100)
+}
+
+test "someone who's floored isn't carried, and the rest of their arc follows late" {
+  // This pole is just beyond the line's last step, and has gone on by the time the player is up.
+  round = Round { ..gripping_duel(60), poles: [Fixture { ring: :outer, home: at(6900, 40) }] }
+  var route = walk_in(60, 20)
+  route.pause(each(0, 6), gripping, 150)
+  ride = Ride(round, route)
+  expect ride.bumps() == [20]
+  expect ride.trail(0)[41] == at(7300, 60) and ride.trail(0)[51] == at(7300, 70)
+}
+
+test "someone who's carried meets the next ring's poles and brass where they are at that tick" {
+  // The player rides the outer ring's inner edge from 0°, and the middle ring comes at 3° a tick.
+  on_middle = Fixture { ring: :middle, home: at(5800, 60) }
+  round = Round {
+    ..gripping_duel(0),
+    start: at(6210, 0),
+    poles: [on_middle],
+    brass: [Fixture { ..on_middle, home: at(5800, 30) }],
+  }
+
+  ride = Ride(round, Route(round.start))
+  expect ride.grabs(round) == [some(9)] and ride.bumps().first() == 20
+}
+
+test "an arc beside an animal is arriving at the end of a line, but not in its middle" {
+  var route = walk_in(60, 60)
+  route.pause(6, gripping, 150)
+  expect Ride(gripping_duel(60), route).player_seat() == seat(0, 60)
+  route.head_for(at(7000, 66), 150)
+  expect Ride(gripping_duel(60), route).player_seat() == seat(0, 69)
 }

@@ -1,5 +1,6 @@
 // A walking line, as seen from above.
-import ./carousel { Tick, longest_tune, organ_radius, rim_radius }
+import ./carousel { Carousel, Tick, longest_tune, organ_radius, rim_radius }
+import ./rulebook { after_standing }
 import ./spot { Point, Spot }
 
 // Everyone walks this far in a tick, which is three meters a second.
@@ -16,17 +17,25 @@ const stride_round_organ = 272
 
 pub fn is_walkable(spot: Spot) -> Bool { innermost <= spot.radius <= outermost }
 
-// The first spot is the start, and each later one takes a tick to reach. A pause repeats a spot.
-pub type Route { pub readonly spots: List<Spot> }
-  claim 1 <= @spots.size <= longest_tune + 1
+// The first spot is the start, and each later one takes a tick to reach, by a stride or by a wait.
+// A wait repeats a spot, or on a gripping ring follows its arc. A stride can happen to do that too,
+// so `waits` says for each spot whether it's reached by one.
+pub type Route { pub readonly spots: List<Spot>, pub readonly waits: List<Bool> }
+  claim 1 <= @spots.size <= longest_tune + 1 and @waits.size == @spots.size
   // Nobody walks through the organ or off the boardwalk, and nobody outruns the others.
   claim every spot in @spots { organ_radius < innermost <= spot.radius <= outermost }
-  claim every i in 1..@spots.size { @spots[i - 1].distance_to(@spots[i]) <= longest_stride }
+  claim every i in 1..@spots.size {
+    if @waits[i] {
+      @spots[i].radius == @spots[i - 1].radius
+    } else {
+      @spots[i] != @spots[i - 1] and @spots[i - 1].distance_to(@spots[i]) <= longest_stride
+    }
+  }
 
 pub fn Route.new(start: Spot) -> Route {
   claim if is_walkable(start) { result.spots == [start] }
 
-  Route { spots: [nearest_walkable(start)] }
+  Route { spots: [nearest_walkable(start)], waits: [false] }
 }
 
 fn nearest_walkable(spot: Spot) -> Spot {
@@ -39,22 +48,30 @@ pub fn Route.ticks(self) -> Tick { @spots.size - 1 }
 pub fn Route.start(self) -> Spot { @spots[0] }
 pub fn Route.tip(self) -> Spot { @spots[@ticks()] }
 
-// Where someone is after this many steps. They wait at the tip once they've reached it.
+// Where someone is after this many steps, or the tip if there aren't so many.
 pub fn Route.after(self, steps: Tick) -> Spot { @spots[min(steps, @ticks())] }
 
 // Whether someone who has taken this many steps has nothing left to do but wait.
 pub fn Route.is_at_tip(self, steps: Tick) -> Bool {
-  @spots[min(steps, @ticks())..].all(spot => spot == @tip())
+  @waits[min(steps, @ticks()) + 1..].all(is_wait => is_wait)
 }
 
 // Drawing on leaves what's been drawn as it was, and adds no step after the music has stopped.
-spec fn is_drawn_on(before: [Spot], after: [Spot], music: Tick) -> Bool {
-  before.size <= after.size <= max(before.size, music + 1) and after[..before.size] == before
+spec fn is_drawn_on(before: Route, after: Route, music: Tick) -> Bool {
+  size = before.spots.size
+  size <= after.spots.size <= max(size, music + 1)
+    and after.spots[..size] == before.spots
+    and after.waits[..size] == before.waits
+}
+
+spec fn is_walked_on(before: Route, after: Route, music: Tick) -> Bool {
+  is_drawn_on(before, after, music)
+    and every step in before.spots.size..after.spots.size { not after.waits[step] }
 }
 
 // Walks to within a stride of the target, going round the organ, or until the music stops.
 pub fn Route.head_for(edit self, target: Spot, music: Tick) {
-  claim is_drawn_on(old @spots, @spots, music)
+  claim is_walked_on(old self, self, music)
 
   goal = nearest_walkable(target)
   while @tip().distance_to(goal) >= stride {
@@ -64,7 +81,7 @@ pub fn Route.head_for(edit self, target: Spot, music: Tick) {
 
 // Turns this many degrees to the walker's right, and then takes some steps.
 pub fn Route.steer(edit self, degrees: F64, steps: Tick, music: Tick) {
-  claim is_drawn_on(old @spots, @spots, music)
+  claim is_walked_on(old self, self, music)
 
   tip = @tip()
   way = match @spots.last_where(spot => spot != tip) {
@@ -77,20 +94,28 @@ pub fn Route.steer(edit self, degrees: F64, steps: Tick, music: Tick) {
   @head_for((tip.point() + ahead).spot(), music)
 }
 
-pub fn Route.pause(edit self, ticks: Tick, music: Tick) {
-  claim is_drawn_on(old @spots, @spots, music)
+// Stands for this many ticks, or until the music stops.
+pub fn Route.pause(edit self, ticks: Tick, carousel: Carousel, music: Tick) {
+  claim is_drawn_on(old self, self, music)
+  claim if old @ticks() <= music { @ticks() == min(old @ticks() + ticks, music) }
+  claim every step in old @spots.size..@spots.size {
+    @waits[step] and @spots[step] == after_standing(@spots[step - 1], carousel, 1)
+  }
 
   for _ in 0..ticks {
-    if not @step_to(@tip(), music) { return }
+    if @ticks() >= music { return }
+    next = carousel.carry(@tip())
+    @spots.push(next)
+    @waits.push(true)
   }
 }
 
 fn Route.step_to(edit self, next: Spot, music: Tick) -> Bool {
-  if @ticks() >= music or not is_walkable(next) or @tip().distance_to(next) > longest_stride {
-    return false
-  }
+  is_stride = next != @tip() and @tip().distance_to(next) <= longest_stride
+  if @ticks() >= music or not is_walkable(next) or not is_stride { return false }
 
   @spots.push(next)
+  @waits.push(false)
   true
 }
 
@@ -107,8 +132,10 @@ fn stride_toward(from: Spot, goal: Spot) -> Spot {
 // Keeps only the first `ticks` steps.
 pub fn Route.cut_to(edit self, ticks: Tick) {
   claim @spots == (old @spots)[..min(ticks + 1, old @spots.size)]
+  claim @waits == (old @waits)[..@spots.size]
 
   @spots.truncate(ticks + 1)
+  @waits.truncate(ticks + 1)
 }
 
 // The step that's nearest to a spot, if any is within `reach`. Of equals, it's the latest.

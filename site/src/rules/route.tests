@@ -1,4 +1,4 @@
-import ./samples { at }
+import ./samples { at, gripping, loose }
 
 test "a line is walked at three meters a second" {
   var route = Route(at(9000, 90))
@@ -11,7 +11,7 @@ test "a line is walked at three meters a second" {
 test "a line ends when the music does" {
   var route = Route(at(9000, 90))
   route.head_for(at(3000, 90), 20)
-  route.pause(5, 20)
+  route.pause(5, loose, 20)
   expect route.ticks() == 20 and route.tip() == at(7000, 90)
 }
 
@@ -30,7 +30,7 @@ test "any spot can be reached from any other" (start: Spot, target: Spot) {
 
 test "a pause takes time and goes nowhere" {
   var route = Route(at(9000, 90))
-  route.pause(6, 300)
+  route.pause(6, loose, 300)
   route.head_for(at(8000, 90), 300)
   expect route.after(6) == at(9000, 90) and route.ticks() == 16
 }
@@ -48,7 +48,34 @@ test "a line can be cut at the step nearest to a spot" {
 test "steering goes on from the last step that moved, and at first toward the organ" {
   var route = Route(at(9000, 90))
   route.steer(0.0, 50, 300)
-  route.pause(4, 300)
+  route.pause(4, loose, 300)
   route.steer(90.0, 30, 300)
   expect route.ticks() == 84 and route.tip().distance_to(Spot { radius: 5000, angle: 5313 }) < 20
+}
+
+test "a pause on a gripping ring is an arc, which may outrun a stride, and can be cut like the rest" {
+  var route = Route(at(4000, 90))
+  route.pause(6, gripping, 300)
+  expect route.ticks() == 6 and route.tip() == at(4000, 108)
+  expect route.after(0).distance_to(route.after(1)) > 2 * stride
+
+  route.head_for(at(3000, 108), 300)
+  expect route.ticks() == 16 and not route.is_at_tip(6)
+  expect route.step_near(at(4050, 99), 300) == 3
+  route.cut_to(3)
+  expect route.tip() == at(4000, 99) and route.is_at_tip(0)
+}
+
+test "steering goes on the way that an arc was heading" {
+  var route = Route(at(7300, 84))
+  route.pause(6, gripping, 300)
+  route.steer(0.0, 10, 300)
+  expect (route.tip().point() - Point { x: -1000.0, y: 7309.0 }).length() < 10.0
+}
+
+test "a stride that happens to keep pace with a gripping ring is still a stride" {
+  var route = Route(at(innermost, 0))
+  route.head_for(at(innermost, 90), 3)
+  in_step = Carousel { ..gripping, inner: stride_round_organ }
+  expect route.tip() == in_step.carry(route.start(), ticks: 3) and not route.is_at_tip(2)
 }

@@ -40,6 +40,29 @@ pub spec fn after_standing(spot: Spot, carousel: Carousel, ticks: Tick) -> Spot 
   }
 }
 
+// Each of a line's waits goes just where standing on this carousel would.
+pub spec fn is_drawn_for(line: Route, carousel: Carousel) -> Bool {
+  every step in 1..line.spots.size {
+    if line.waits[step] {
+      line.spots[step] == after_standing(line.spots[step - 1], carousel, 1)
+    }
+  }
+}
+
+// Where a line puts someone whom nothing holds up.
+pub spec fn as_drawn(line: Route, carousel: Carousel, tick: Tick) -> Spot {
+  last = line.spots.size - 1
+  if tick <= last {
+    line.spots[tick]
+  } else {
+    after_standing(line.spots[last], carousel, tick - last)
+  }
+}
+
+pub spec fn has_only_waits_after(steps: Int, line: Route) -> Bool {
+  every step in steps + 1..line.spots.size { line.waits[step] }
+}
+
 // A fixture has been carried round by its own ring, once for every tick so far.
 pub spec fn whereabouts(fixture: Fixture, round: Round, tick: Tick) -> Spot {
   fixture.home.turned(round.carousel.speed(fixture.ring) * tick)
@@ -52,8 +75,8 @@ pub spec fn touches_pole(spot: Spot, round: Round, tick: Tick) -> Bool {
 }
 
 // Walker 0 is the player, whose line is `route`, and the rivals follow in the round's order.
-pub spec fn line_of(i: Int, route: Route, round: Round) -> [Spot] {
-  if i == 0 { route.spots } else { round.rivals[i - 1].route.spots }
+pub spec fn line_of(i: Int, route: Route, round: Round) -> Route {
+  if i == 0 { route } else { round.rivals[i - 1].route }
 }
 
 // Everyone begins on their feet at their own start, and nobody has a seat.
@@ -68,12 +91,12 @@ pub spec fn is_lined_up(walkers: [Walker], round: Round) -> Bool {
 }
 
 // One tick on foot. Someone who's on the floor stays there. Anyone else takes the next step of
-// their line, if it has one, and is floored exactly if a pole is there at this tick. They're at its
-// tip once no later step goes anywhere.
+// their line, or stands if it has none, and is floored exactly if a pole is there at this tick.
+// They're at its tip once every later step is a wait.
 pub spec fn is_walked(
   before: Walker,
   after: Walker,
-  line: [Spot],
+  line: Route,
   round: Round,
   tick: Tick,
 ) -> Bool {
@@ -83,9 +106,11 @@ pub spec fn is_walked(
       and after.spot == before.spot
       and after.is_at_tip == before.is_at_tip
   } else {
-    after.steps == (if before.steps + 1 < line.size { before.steps + 1 } else { line.size - 1 })
-      and after.spot == line[after.steps]
-      and after.is_at_tip == (every step in after.steps..line.size { line[step] == after.spot })
+    has_step = before.steps + 1 < line.spots.size
+    stood = after_standing(before.spot, round.carousel, 1)
+    after.steps == (if has_step { before.steps + 1 } else { line.spots.size - 1 })
+      and after.spot == (if has_step { line.spots[after.steps] } else { stood })
+      and after.is_at_tip == has_only_waits_after(after.steps, line)
       and after.daze == (if touches_pole(after.spot, round, tick) { daze_ticks } else { 0 })
   }
 }
@@ -188,7 +213,7 @@ pub spec fn has_clear_run(rival: Int, round: Round) -> Bool {
   line = round.rivals[rival].route.spots
   due = line.size - 1
   1 <= due <= round.music
-    and line[due - 1] != line[due]
+    and not round.rivals[rival].route.waits[due]
     and (every tick in 1..=due { not touches_pole(line[tick], round, tick) })
     and every animal, other in round.rivals {
       (line[due].distance_to(whereabouts(other.mount, round, due)) <= animal_reach)

@@ -4,6 +4,9 @@ import ./round { Rival, Round }
 import ./route { Route }
 import ./spot { Angle, Spot }
 
+pub const loose = Carousel { inner: 300, middle: -200, outer: 100 }
+pub const gripping = Carousel { ..loose, gripping: Ring.all }
+
 pub fn at(radius: Int, degrees: Int) -> Spot { Spot { radius, angle: degrees * 100 } }
 
 pub fn on_outer(degrees: Int) -> Fixture { Fixture { ring: :outer, home: at(7300, degrees) } }
@@ -11,7 +14,7 @@ pub fn on_outer(degrees: Int) -> Fixture { Fixture { ring: :outer, home: at(7300
 // Waits on the boardwalk and then walks straight in, to reach the outer lane at `arrival`.
 pub fn walk_in(degrees: Int, arrival: Tick) -> Route {
   var route = Route(at(9300, degrees))
-  route.pause(arrival - 20, longest_tune)
+  route.pause(arrival - 20, loose, longest_tune)
   route.head_for(at(7300, degrees), longest_tune)
   route
 }
@@ -20,11 +23,15 @@ pub fn walk_in(degrees: Int, arrival: Tick) -> Route {
 // it. An animal there is in reach from 7° away, a brass ring from 5°, and a pole from 3°.
 pub fn duel(start_degrees: Int) -> Round {
   Round {
-    carousel: Carousel { inner: 300, middle: -200, outer: 100 },
+    carousel: loose,
     music: 150,
     start: at(9300, start_degrees),
     rivals: [Rival { character: :zita, route: walk_in(90, 90), mount: on_outer(0) }],
   }
+}
+
+pub fn gripping_duel(start_degrees: Int) -> Round {
+  Round { ..duel(start_degrees), carousel: gripping }
 }
 
 // What a player can do to a line. An ambush heads for the end of a rival's line, where seats are
@@ -42,7 +49,7 @@ pub fn drawn(round: Round, moves: [Move]) -> Route {
         route.head_for(round.rivals[Int(rival) % round.rivals.size].route.tip(), round.music)
       }
       :steer(degrees) => route.steer(F64(degrees), 3, round.music)
-      :wait(ticks) => route.pause(ticks, round.music)
+      :wait(ticks) => route.pause(ticks, round.carousel, round.music)
       :back_up(ticks) => route.cut_to(max(route.ticks() - ticks, 0))
     }
   }

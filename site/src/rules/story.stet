@@ -1,11 +1,11 @@
 // What happens to everyone in a round. The pictures, the words and the score all come from this.
-import ./carousel { Fixture, Tick, ticks_per_second }
+import ./carousel { Carousel, Fixture, Tick, ticks_per_second }
 import ./crowd { Crowd }
 import ./outcomes
 import ./ride { Ride }
 import ./round { Round }
 import ./route { Route }
-import ./rulebook { is_first_touch, is_hit, is_well_laid }
+import ./rulebook { as_drawn, is_first_touch, is_hit, is_well_laid }
 import ./spot { Spot }
 import ./walker { Seat }
 
@@ -113,15 +113,15 @@ fn track_of(ride: Ride, walker: Int, route: Route) -> Track {
 }
 
 // Puts the player on a line just as it's drawn, and gives away nothing of what they'd meet on it.
-pub fn Story.with_plan(self, route: Route) -> Story {
+pub fn Story.with_plan(self, route: Route, carousel: Carousel) -> Story {
   claim result.rivals == @rivals and result.player.spots.size == @player.spots.size
-  claim every tick, spot in result.player.spots {
-    spot == route.spots[min(tick, route.spots.size - 1)]
-  }
-
+  claim every tick, spot in result.player.spots { spot == as_drawn(route, carousel, tick) }
   claim result.player.seat is none and result.player.bumps.is_empty()
 
-  spots = List.filled_by(@player.spots.size, tick => route.after(tick))
+  spots = List.filled_by(@player.spots.size, tick => {
+    carousel.carry(route.after(tick), ticks: max(tick - route.ticks(), 0))
+  })
+
   Story { ..self, player: Track { spots, walked: route.ticks() } }
 }
 

@@ -1,10 +1,10 @@
-import ./samples { at, duel, on_outer, walk_in }
+import ./samples { at, duel, gripping, gripping_duel, loose, on_outer, walk_in }
 
 expect in_seconds(45) == "1.50s" and in_seconds(46) == "1.53s"
 
 test "a plan follows the line, and doesn't say how it ends" {
   round = Round { ..duel(60), poles: [on_outer(10)], brass: [on_outer(25)] }
-  plan = Story.of(round, Route(round.start)).with_plan(walk_in(60, 20))
+  plan = Story.of(round, Route(round.start)).with_plan(walk_in(60, 20), loose)
   expect plan.player.walked == 20 and plan.player.at(10) == at(8300, 60)
   expect plan.player.bumps == [] and plan.grabs == [none]
   expect plan.rivals[0].walked == 90
@@ -18,6 +18,12 @@ test "a plan follows the line, and doesn't say how it ends" {
 test "a line runs to the end of its last wait, unless the player has sat by then" {
   (wait, walked) = each((12, 32), (60, 53))
   var route = walk_in(60, 20)
-  route.pause(wait, 150)
+  route.pause(wait, loose, 150)
   expect Story.of(duel(60), route).player.walked == walked
+}
+
+test "a plan on a gripping ring is carried on until the music stops, even past a seat" {
+  round = gripping_duel(60)
+  plan = Story.of(round, Route(round.start)).with_plan(walk_in(60, 20), gripping)
+  expect plan.player.walked == 20 and plan.player.at(150) == at(7300, 190)
 }

@@ -14,7 +14,7 @@ pub data Seat { animal: Size, since: Tick }
 pub data Walker {
   spot: Spot,
   steps: Tick = 0,
-  // They stand where their line ends, though it may have a wait still to run.
+  // They have nowhere left to walk, though their line may have a wait still to run.
   is_at_tip: Bool = false,
   // How many more ticks they'll spend on the floor.
   daze: Tick = 0,
@@ -25,9 +25,10 @@ pub fn Walker.is_just_hit(self) -> Bool { @daze == daze_ticks }
 
 pub fn Walker.rides(self, animal: Int) -> Bool { @seat is some(seat) and seat.animal == animal }
 
-// Takes a step, unless dazed, and then meets the poles where they are at this tick.
+// Unless dazed, takes a step or stands once there's none left, and then meets the poles where they
+// are at this tick.
 pub fn Walker.walk(edit self, route: Route, round: Round, tick: Tick) {
-  claim is_walked(old self, self, route.spots, round, tick)
+  claim is_walked(old self, self, route, round, tick)
   claim @seat == old @seat
 
   if @daze > 0 {
@@ -35,8 +36,8 @@ pub fn Walker.walk(edit self, route: Route, round: Round, tick: Tick) {
     return
   }
 
+  @spot = if @steps < route.ticks() { route.after(@steps + 1) } else { round.carousel.carry(@spot) }
   @steps = min(@steps + 1, route.ticks())
-  @spot = route.after(@steps)
   @is_at_tip = route.is_at_tip(@steps)
   if round.is_on_pole(@spot, tick) { @daze = daze_ticks }
 }

@@ -25,7 +25,7 @@ pub live story = if @shows_perfect_dash {
 } else if @is_revealed {
   Story.of(progress.round, sketch.route)
 } else {
-  @undisturbed.with_plan(sketch.route)
+  @undisturbed.with_plan(sketch.route, progress.round.carousel)
 }
 
 pub live scene = Scene {
@@ -40,6 +40,12 @@ pub live scene = Scene {
 tested claim sketch.route.start() == progress.round.start
 tested claim sketch.route.ticks() <= progress.round.music
 tested claim 0.0 <= playback.time <= F64(progress.round.music)
+
+tested claim every step in 1..=sketch.route.ticks() {
+  if sketch.route.waits[step] {
+    sketch.route.spots[step] == progress.round.carousel.carry(sketch.route.spots[step - 1])
+  }
+}
 
 tested claim if playback.phase == :finished and not @shows_perfect_dash {
   progress.current.stage == if @story.player.seat is none { :lost } else { :won }

@@ -89,7 +89,9 @@ fn change(make_change: fn(edit Route)) {
   show_tip()
 }
 
-pub fn wait() { change(line => line.pause(wait_ticks, progress.round.music)) }
+pub fn wait() {
+  change(line => line.pause(wait_ticks, progress.round.carousel, progress.round.music))
+}
 
 pub fn steer(degrees: F64) {
   change(line => line.steer(degrees, steps_per_key, progress.round.music))
