@@ -2,18 +2,27 @@
 import ./carousel { Tick }
 import ./round { Round }
 import ./story { Story, in_seconds }
+import ./walker { Seat }
 
 pub fn ending(round: Round, story: Story) -> Text {
-  arrival = story.player.seat
-    else story.first_arrival
-    else return "No empty animal comes by while you stand at the end of your line."
+  if (story.player.seat else story.first_arrival) is some(arrival) { return race(round, arrival) }
+  miss = story.miss else return "No empty animal comes by while you stand at the end of your line."
+  "You miss the {round.rivals[miss.animal].character.animal.title} by {in_meters(miss.gap)}."
+}
 
+fn race(round: Round, arrival: Seat) -> Text {
   rival = round.rivals[arrival.animal]
   name = rival.character.title
   lead = rival.route.ticks() - arrival.since
   reach = "You reach the {rival.character.animal.title} at {in_seconds(arrival.since)}"
   if lead == 0 { return "{reach}, just as {name} does, and ties go to you." }
   "{reach}, {in_seconds(lead.abs())} {if lead > 0 { "before" } else { "after" }} {name}."
+}
+
+// This rounds up to a centimeter, so that no miss looks like none.
+fn in_meters(millimeters: Int) -> Text {
+  centimeters = millimeters.ceil_div(10)
+  "{centimeters / 100}.{(centimeters % 100).zero_pad(2)} m"
 }
 
 // Counts what has happened up to and including the tick `until`.

@@ -1,15 +1,69 @@
-import ./samples { duel, on_outer, walk_in }
+import ./carousel { Fixture }
+import ./round { Rival }
+import ./route { Route }
+import ./spot { Spot }
+import ./samples { at, duel, gripping, gripping_duel, on_outer, walk_in }
 
-fn ending_of(degrees: Int, arrival: Tick) -> Text {
-  ending(duel(degrees), Story.of(duel(degrees), walk_in(degrees, arrival)))
+const nothing_comes = "No empty animal comes by while you stand at the end of your line."
+
+fn told(round: Round, route: Route) -> Text { ending(round, Story.of(round, route)) }
+
+fn standing_at(spot: Spot, round: Round) -> Text {
+  told(Round { ..round, start: spot }, Route(spot))
 }
+
+fn ending_of(degrees: Int, arrival: Tick) -> Text { told(duel(degrees), walk_in(degrees, arrival)) }
 
 expect ending_of(60, 60) == "You reach the Unicorn at 2.00s, 1.00s before Zita."
 
 expect ending_of(90, 90) == "You reach the Unicorn at 3.00s, just as Zita does, and ties go to you."
 
 expect ending_of(90, 91) == "You reach the Unicorn at 3.03s, 0.03s after Zita."
-expect ending_of(270, 60) == "No empty animal comes by while you stand at the end of your line."
+
+// The Unicorn is 150° away as the player stops, and farther after that until Zita takes it.
+expect ending_of(270, 60) == "You miss the Unicorn by 13.11 m."
+
+// It still counts at the tick when she does.
+expect ending_of(270, 90) == "You miss the Unicorn by 13.60 m."
+expect ending_of(270, 91) == nothing_comes
+
+// It's 30° short when she takes it, and then comes by with her on it.
+expect ending_of(120, 60) == "You reach the Unicorn at 3.77s, 0.77s after Zita."
+
+test "a miss is rounded up to a centimeter, and only counts the ring that the player is on" {
+  (radius, words) = each(
+    (8301, "You miss the Unicorn by 0.01 m."),
+    (8310, "You miss the Unicorn by 0.01 m."),
+    (8311, "You miss the Unicorn by 0.02 m."),
+    (8400, "You miss the Unicorn by 0.10 m."),
+    (8401, nothing_comes),
+    (6201, "You miss the Unicorn by 0.10 m."),
+    (6200, nothing_comes),
+  )
+
+  expect standing_at(at(radius, 60), duel(60)) == words
+}
+
+test "the nearer of two animals is named, and of equals the first listed" {
+  (degrees, animal) = each((29, "Unicorn"), (30, "Unicorn"), (31, "Zebra"))
+  var round = gripping_duel(60)
+  round.rivals.push(Rival { character: :otto, route: walk_in(120, 60), mount: on_outer(60) })
+  expect standing_at(at(7300, degrees), round).starts_with("You miss the {animal} by")
+}
+
+test "an animal isn't missed while the player waits in the middle of their line" {
+  var route = walk_in(70, 60)
+  route.pause(40, gripping, 150)
+  expect told(gripping_duel(70), route) == "You miss the Unicorn by 0.28 m."
+  route.head_for(at(7300, 90), 150)
+  expect told(gripping_duel(70), route) == nothing_comes
+}
+
+test "an animal isn't missed while the player is on the floor" {
+  // The Unicorn is 10° behind as the player falls, and 11° ahead as they get up.
+  round = Round { ..gripping_duel(70), poles: [Fixture { ring: :outer, home: at(6900, 10) }] }
+  expect told(round, walk_in(70, 60)).starts_with("You miss the Unicorn by 0.40 m.")
+}
 
 test "the tally counts rings and poles" {
   round = Round { ..duel(60), poles: [on_outer(10)], brass: [on_outer(60), on_outer(25)] }

@@ -1,11 +1,14 @@
 // Runs a round from the first note to the last.
-import ./carousel { Fixture, Tick, longest_tune }
+import ./carousel { Fixture, Tick, longest_tune, ring_under }
 import ./crowd { Crowd }
-import ./round { Round, brass_reach }
+import ./round { Round, animal_reach, brass_reach }
 import ./route { Route }
-import ./rulebook { is_first_touch, is_hit, is_moved, is_played, is_seated_fairly }
+import ./rulebook { is_first_touch, is_hit, is_moved, is_nearest_miss, is_played, is_seated_fairly }
 import ./spot { Spot }
 import ./walker { Seat }
+
+// An animal, and how far out of the player's reach it is.
+pub data Miss { animal: Size, gap: Int }
 
 // There's a crowd for each tick, from 0 until the music stops.
 pub type Ride { pub readonly crowds: List<Crowd> }
@@ -48,6 +51,35 @@ pub fn Ride.first_arrival(self, round: Round) -> Seat? {
   }
 
   none
+}
+
+// The empty animal that comes nearest to a player who has stopped on its ring.
+pub fn Ride.nearest_miss(self, round: Round) -> Miss? {
+  claim is_nearest_miss(result, @crowds, round)
+
+  var nearest: Miss? = none
+  for animal in 0..round.rivals.size {
+    gap = @least_gap(animal, round) else continue
+    if not (nearest is some(miss) and miss.gap <= gap) { nearest = Miss { animal, gap } }
+  }
+
+  nearest
+}
+
+fn Ride.least_gap(self, animal: Size, round: Round) -> Int? {
+  mount = round.rivals[animal].mount
+  var least: Int? = none
+  for tick in 1..@crowds.size {
+    player = @crowds[tick].player()
+    if not player.has_stopped() or ring_under(player.spot) != mount.ring { continue }
+
+    // An animal that's taken at this very tick still counts, since a tie would go to the player.
+    if @crowds[tick - 1].is_taken(animal) { continue }
+    gap = player.spot.distance_to(round.carousel.place(mount, tick)) - animal_reach
+    least = min(gap, least else gap)
+  }
+
+  least
 }
 
 // Where a walker is at each tick.

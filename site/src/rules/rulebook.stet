@@ -3,6 +3,7 @@
 // share with it is the geometry of a Spot, the rings' speeds and the constants.
 import ./carousel { Carousel, Fixture, Ring, Tick }
 import ./crowd { Crowd }
+import ./ride { Miss }
 import ./round { Round, animal_reach, brass_reach, pole_reach }
 import ./route { Route }
 import ./spot { Spot }
@@ -205,6 +206,44 @@ pub spec fn is_first_touch(grab: Tick?, brass: Fixture, crowds: [Crowd], round: 
 
 spec fn touches_brass(crowd: Crowd, brass: Fixture, round: Round, tick: Tick) -> Bool {
   crowd.walkers[0].spot.distance_to(whereabouts(brass, round, tick)) <= brass_reach
+}
+
+// At this tick the player is on their feet with nowhere left to walk, on the ring of an animal that
+// nobody has sat on before now.
+pub spec fn is_chance(animal: Int, tick: Tick, crowds: [Crowd], round: Round) -> Bool {
+  player = crowds[tick].walkers[0]
+  player.is_at_tip
+    and player.daze == 0
+    and is_on(round.rivals[animal].mount.ring, player.spot)
+    and not has_rider(crowds[tick - 1].walkers, animal)
+}
+
+// How far out of the player's reach an animal is.
+pub spec fn gap_to(animal: Int, tick: Tick, crowds: [Crowd], round: Round) -> Int {
+  place = whereabouts(round.rivals[animal].mount, round, tick)
+  crowds[tick].walkers[0].spot.distance_to(place) - animal_reach
+}
+
+// A miss is the nearest of all the chances, if there's any. Of equals, it's the first listed.
+pub spec fn is_nearest_miss(found: Miss?, crowds: [Crowd], round: Round) -> Bool {
+  match found {
+    none => every animal in 0..round.rivals.size {
+      every tick in 1..crowds.size { not is_chance(animal, tick, crowds, round) }
+    }
+    some(miss) => miss.animal < round.rivals.size
+      and (any tick in 1..crowds.size {
+        is_chance(miss.animal, tick, crowds, round)
+          and gap_to(miss.animal, tick, crowds, round) == miss.gap
+      })
+      and every animal in 0..round.rivals.size {
+        every tick in 1..crowds.size {
+          if is_chance(animal, tick, crowds, round) {
+            gap = gap_to(animal, tick, crowds, round)
+            miss.gap < gap or (miss.gap == gap and miss.animal <= animal)
+          }
+        }
+      }
+  }
 }
 
 // Nothing can keep this rival from their animal. Their line misses every pole, and ends before the

@@ -1,5 +1,6 @@
 // Values that several files' tests share.
 import ./carousel { Carousel, Fixture, Ring, Tick, longest_tune }
+import ./game { Game }
 import ./round { Rival, Round }
 import ./route { Route }
 import ./spot { Angle, Spot }
@@ -32,6 +33,17 @@ pub fn duel(start_degrees: Int) -> Round {
 
 pub fn gripping_duel(start_degrees: Int) -> Round {
   Round { ..duel(start_degrees), carousel: gripping }
+}
+
+// A game whose earlier rounds were won by their perfect dashes.
+pub fn game_in_round(number: Int, carousel: Int = 7) -> Game {
+  var game = Game(carousel)
+  for _ in 1..number {
+    game.settle(game.deal.perfect_dash)
+    game.go_on()
+  }
+
+  game
 }
 
 // What a player can do to a line. An ambush heads for the end of a rival's line, where seats are

@@ -2,10 +2,10 @@
 import ./carousel { Carousel, Fixture, Tick, ticks_per_second }
 import ./crowd { Crowd }
 import ./outcomes
-import ./ride { Ride }
+import ./ride { Miss, Ride }
 import ./round { Round }
 import ./route { Route }
-import ./rulebook { as_drawn, is_first_touch, is_hit, is_well_laid }
+import ./rulebook { as_drawn, is_first_touch, is_hit, is_nearest_miss, is_well_laid }
 import ./spot { Spot }
 import ./walker { Seat }
 
@@ -30,6 +30,8 @@ pub data Story {
   grabs: List<Tick?>,
   // The first animal that the player arrives at, even if it's taken.
   first_arrival: Seat?,
+  // This is only for a player who gets no seat.
+  miss: Miss? = none,
 }
 
 pub fn Story.brass_count(self) -> Size { @grabs.count(grab => grab is not none) }
@@ -74,6 +76,10 @@ pub fn Story.of(round: Round, route: Route) -> Story {
       and every i, grab in result.grabs { is_first_touch(grab, round.brass[i], ride.crowds, round) }
   }
 
+  claim if result.player.seat is none and Ride(round, route) returns ride {
+    is_nearest_miss(result.miss, ride.crowds, round)
+  }
+
   // Exactly one walker is left without a seat.
   claim if is_well_laid(round) {
     Int(result.player.seat is none) + result.rivals.count(track => track.seat is none) == 1
@@ -94,6 +100,7 @@ pub fn Story.of(round: Round, route: Route) -> Story {
     rivals,
     grabs: ride.grabs(round),
     first_arrival: ride.first_arrival(round),
+    miss: if ride.player_seat() is none { ride.nearest_miss(round) } else { none },
   }
 }
 

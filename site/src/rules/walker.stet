@@ -23,6 +23,9 @@ pub data Walker {
 
 pub fn Walker.is_just_hit(self) -> Bool { @daze == daze_ticks }
 
+// They're on their feet, with nowhere left to walk.
+pub fn Walker.has_stopped(self) -> Bool { @is_at_tip and @daze == 0 }
+
 pub fn Walker.rides(self, animal: Int) -> Bool { @seat is some(seat) and seat.animal == animal }
 
 // Unless dazed, takes a step or stands once there's none left, and then meets the poles where they
@@ -47,6 +50,6 @@ pub fn Walker.walk(edit self, route: Route, round: Round, tick: Tick) {
 pub fn Walker.has_arrived(self, mount: Fixture, round: Round, tick: Tick) -> Bool {
   claim result == is_arriving(self, mount, round, tick)
 
-  is_ready = (@is_at_tip and @daze == 0) or tick == round.music
+  is_ready = @has_stopped() or tick == round.music
   is_ready and round.carousel.is_within(animal_reach, @spot, mount, tick)
 }
