@@ -68,6 +68,17 @@ test "in round 3 waiting on the middle lane gets no nearer, but walking back alo
   expect told(round, route) == "You reach the Unicorn at 2.77s, 1.10s before Zita."
 }
 
+test "in round 4 the poles are blamed for a line that would win without them" {
+  round = round_number(4)
+  var route = Route(round.start)
+  route.head_for(at(5100, 50), round.music)
+  player = Story.of(round, route).player
+  expect route.ticks() == 63 and in_seconds(player.walked) == "3.50s"
+  expect player.bumps.map(tick => in_seconds(tick)) == ["1.73s", "2.53s"]
+  expect told(round, route)
+    == "You miss the Zebra by 5.16 m. Without the poles, you'd reach the Zebra at 2.10s."
+}
+
 test "in round 5 there's nothing to miss on a ring that has no animal" {
   round = round_number(5)
   expect round.rivals[0].mount.ring == :outer

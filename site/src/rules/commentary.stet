@@ -5,6 +5,13 @@ import ./story { Story, in_seconds }
 import ./walker { Seat }
 
 pub fn ending(round: Round, story: Story) -> Text {
+  told = outcome(round, story)
+  seat = story.seat_without_poles else return told
+  animal = round.rivals[seat.animal].character.animal.title
+  "{told} Without the poles, you'd reach the {animal} at {in_seconds(seat.since)}."
+}
+
+fn outcome(round: Round, story: Story) -> Text {
   if (story.player.seat else story.first_arrival) is some(arrival) { return race(round, arrival) }
   miss = story.miss else return "No empty animal comes by while you stand at the end of your line."
   "You miss the {round.rivals[miss.animal].character.animal.title} by {in_meters(miss.gap)}."

@@ -2,7 +2,7 @@ import ./carousel { Fixture }
 import ./round { Rival }
 import ./route { Route }
 import ./spot { Spot }
-import ./samples { at, duel, gripping, gripping_duel, on_outer, walk_in }
+import ./samples { at, duel, gripping, gripping_duel, loose, on_outer, walk_in }
 
 const nothing_comes = "No empty animal comes by while you stand at the end of your line."
 
@@ -62,7 +62,30 @@ test "an animal isn't missed while the player waits in the middle of their line"
 test "an animal isn't missed while the player is on the floor" {
   // The Unicorn is 10° behind as the player falls, and 11° ahead as they get up.
   round = Round { ..gripping_duel(70), poles: [Fixture { ring: :outer, home: at(6900, 10) }] }
-  expect told(round, walk_in(70, 60)).starts_with("You miss the Unicorn by 0.40 m.")
+  expect told(round, walk_in(70, 60)) == "You miss the Unicorn by 0.40 m."
+}
+
+// Adds a pole that floors a walk in at its last step but one, so that it stops 21 ticks late.
+fn tripping(round: Round, arrival: Tick) -> Round {
+  home = Spot { ..round.start, radius: 6950 }.turned(-100 * (arrival - 1))
+  Round { ..round, poles: [Fixture { ring: :outer, home }] }
+}
+
+test "the poles are blamed after any kind of loss" {
+  (carousel, degrees, arrival, words, sooner) = each(
+    (loose, 95, 75, "You reach the Unicorn at 3.20s, 0.20s after Zita.", "2.93s"),
+    (gripping, 66, 60, "You miss the Unicorn by 0.91 m.", "2.00s"),
+    (gripping, 86, 80, nothing_comes, "2.67s"),
+  )
+
+  round = tripping(Round { ..duel(degrees), carousel }, arrival)
+  expect told(round, walk_in(degrees, arrival))
+    == "{words} Without the poles, you'd reach the Unicorn at {sooner}."
+}
+
+test "the poles aren't blamed for delaying a win" {
+  expect told(tripping(duel(80), 60), walk_in(80, 60))
+    == "You reach the Unicorn at 2.70s, 0.30s before Zita."
 }
 
 test "the tally counts rings and poles" {

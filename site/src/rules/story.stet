@@ -30,8 +30,9 @@ pub data Story {
   grabs: List<Tick?>,
   // The first animal that the player arrives at, even if it's taken.
   first_arrival: Seat?,
-  // This is only for a player who gets no seat.
+  // These two are only for a player who gets no seat.
   miss: Miss? = none,
+  seat_without_poles: Seat? = none,
 }
 
 pub fn Story.brass_count(self) -> Size { @grabs.count(grab => grab is not none) }
@@ -80,6 +81,15 @@ pub fn Story.of(round: Round, route: Route) -> Story {
     is_nearest_miss(result.miss, ride.crowds, round)
   }
 
+  claim if result.player.seat is none and Ride(Round { ..round, poles: [] }, route) returns ride {
+    result.seat_without_poles == ride.crowds[round.music].walkers[0].seat
+  }
+
+  // A winner is never told of a miss.
+  claim if result.player.seat is not none {
+    result.miss is none and result.seat_without_poles is none
+  }
+
   // Exactly one walker is left without a seat.
   claim if is_well_laid(round) {
     Int(result.player.seat is none) + result.rivals.count(track => track.seat is none) == 1
@@ -95,13 +105,19 @@ pub fn Story.of(round: Round, route: Route) -> Story {
   prove rivals.map(track => track.seat) == walkers[1..].map(walker => walker.seat)
   prove rivals.count(track => track.seat is none)
     == walkers[1..].count(walker => walker.seat is none)
-  Story {
+  var story = Story {
     player: track_of(ride, 0, route),
     rivals,
     grabs: ride.grabs(round),
     first_arrival: ride.first_arrival(round),
-    miss: if ride.player_seat() is none { ride.nearest_miss(round) } else { none },
   }
+
+  if story.player.seat is none {
+    story.miss = ride.nearest_miss(round)
+    story.seat_without_poles = Ride(Round { ..round, poles: [] }, route).player_seat()
+  }
+
+  story
 }
 
 fn track_of(ride: Ride, walker: Int, route: Route) -> Track {
