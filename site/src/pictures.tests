@@ -152,3 +152,23 @@ test "each ring's view shows the line for as long as the player is on foot" {
     tab.click("Clear")
   }
 }
+
+// Where the picture from above is light on a short arc, in millimeters clockwise from its middle.
+fn light_along(tab: BrowserTab, middle: Spot) -> List<Int> {
+  List.filled_by(41, i => 30 * (i - 20)).filter(along => {
+    brightness(tab, "#above", middle.turned(along * 5730 / middle.radius)) > 85
+  })
+}
+
+// Nothing covers the arrowheads at these angles.
+test "the still picture's arrowheads say which way each ring turns, and which is faster" {
+  tab = open_fair(carousel: 7)
+  carousel = Game(7).deal.round.carousel
+  expect carousel.inner > -carousel.middle > carousel.outer > 0
+  for (ring, degrees, heads) in [(Ring.inner, 210, 3), (Ring.middle, 270, 2), (Ring.outer, 13, 1)] {
+    tips = light_along(tab, at(ring.lane, degrees))
+    barbs = light_along(tab, at(ring.lane + 250, degrees))
+    expect tips.count(along => not tips.has(along - 30)) == heads
+    expect (tips.sum() / tips.size > barbs.sum() / barbs.size) == (carousel.speed(ring) > 0)
+  }
+}

@@ -1,7 +1,7 @@
 // Paints the parts of the fairground that nobody can bump into or grab.
 import browser
 import math { tau }
-import ../rules/carousel { Fixture, Ring, organ_radius, ring_width }
+import ../rules/carousel { Carousel, Fixture, Ring, organ_radius, ring_width }
 import ../rules/round { Round }
 import ../rules/spot { Point, Spot, full_turn }
 import ./brush { Pen, cream, disc, hoop, placed, polar, stripes }
@@ -12,19 +12,24 @@ import ./fixtures
 const axle = Point {}
 const fence = horizon - 150.0
 const trim = "#c9973f"
+const arrow_spacing = 300.0
 
-data Deck { boards: Literal, stripe: Literal, horses: Literal, stalls: Int }
+data Deck { boards: Literal, stripe: Literal, horses: Literal, marks: Literal, stalls: Int }
 
 table deck_of(ring: Ring) -> Deck {
-  :inner  => Deck { boards: "#3c2a6e", stripe: "#433077", horses: "#5c4899", stalls: 6 }
-  :middle => Deck { boards: "#12484f", stripe: "#154f57", horses: "#276b72", stalls: 10 }
-  :outer  => Deck { boards: "#5e1c38", stripe: "#66203e", horses: "#853556", stalls: 14 }
+  :inner  => Deck { boards: "#3c2a6e", stripe: "#433077", horses: "#5c4899", marks: "#9f8ae6", stalls: 6 }
+  :middle => Deck { boards: "#12484f", stripe: "#154f57", horses: "#276b72", marks: "#55b3bb", stalls: 10 }
+  :outer  => Deck { boards: "#5e1c38", stripe: "#66203e", horses: "#853556", marks: "#d06a92", stalls: 14 }
 }
 
 pub fn paint(pen: Pen, camera: Camera, round: Round) {
   placed(pen, axle, camera.ground_angle(), () => boardwalk(pen))
   for ring in reverse Ring.all {
-    placed(pen, axle, camera.ring_angle(ring), () => deck(pen, ring))
+    placed(pen, axle, camera.ring_angle(ring), () => {
+      deck(pen, ring)
+      if camera.viewpoint == :above { arrows(pen, round.carousel, ring) }
+    })
+
     taken_horses(pen, camera, round, ring)
   }
 
@@ -70,6 +75,29 @@ fn deck(pen: Pen, ring: Ring) {
   disc(pen, axle, edge, colors.boards)
   stripes(pen, axle, edge, colors.stalls, colors.stripe)
   lights(pen, edge, colors.stalls * 4)
+}
+
+// Arrowheads point the way that a ring turns: one for the slowest ring, and three for the fastest.
+// They lie between the stalls, and there are enough that the animals can't hide them all.
+fn arrows(pen: Pen, carousel: Carousel, ring: Ring) {
+  speed = carousel.speed(ring)
+  heads = Ring.all.count(other => carousel.speed(other).abs() <= speed.abs())
+  way = if speed < 0 { -1.0 } else { 1.0 }
+  lane = F64(ring.lane)
+  stalls = deck_of(ring).stalls
+  pen.begin_path()
+  for stall in 0..stalls {
+    for head in 0..heads {
+      along = arrow_spacing * (F64(head) - F64(heads - 1) / 2.0)
+      placed(pen, axle, tau * (F64(stall) + 0.5) / F64(stalls) + along / lane, () => {
+        pen.move_to(lane - 300.0, -way * 120.0)
+        pen.line_to(lane, way * 120.0)
+        pen.line_to(lane + 300.0, -way * 120.0)
+      })
+    }
+  }
+
+  brush.stroke(pen, deck_of(ring).marks, 110.0)
 }
 
 fn lights(pen: Pen, radius: F64, count: Int) {

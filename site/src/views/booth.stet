@@ -50,6 +50,10 @@ pub view Booth() {
     }
     <Seats/>
     <p class="key">
+      <b>"Arrowheads"</b>
+      " show which way each ring turns. The more it has in a row, the faster it goes."
+    </p>
+    <p class="key">
       <b>"From a ring,"</b>
       " that ring stands still and every line bends. Move the time slider to see why."
     </p>
