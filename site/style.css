@@ -84,6 +84,7 @@ canvas { display: block; width: 100%; aspect-ratio: 1; user-select: none }
 .dock p { display: none }
 .go { min-height: 2.9rem; font-size: 1.05rem; font-weight: 700 }
 
+#grip { flex: 1 1 8.5rem; margin: 0; color: var(--gold); font-size: 0.85rem; font-weight: 700; line-height: 1.25; text-align: end }
 .marquee dl { display: flex; gap: 1.75rem; margin: 0 }
 .marquee dt { color: var(--muted-foreground); font-size: 0.68rem; letter-spacing: 0.1em; text-transform: uppercase }
 .marquee dd { margin: 0; font-size: 1.1rem; font-weight: 700; font-variant-numeric: tabular-nums; line-height: 1.2 }
@@ -157,7 +158,8 @@ dialog h2 { margin-bottom: 0.8rem; color: var(--gold); font-size: 1.4rem; outlin
   h1 { width: 100%; font-size: 1.35rem }
   .marquee { justify-content: space-between; column-gap: 0.5rem; padding-bottom: 0.8rem }
   .marquee dl { gap: 1rem }
-  .view [role=tabpanel] { width: min(100%, max(16rem, 100svh - 100vw - 9rem)); margin-inline: auto }
+  #grip { order: 1; flex-basis: 100%; text-align: start }
+  .view [role=tabpanel] { width: min(100%, max(16rem, 100svh - 100vw - 10.3rem)); margin-inline: auto }
   .barker { min-height: 0 }
 
   .dock { position: fixed; z-index: 1; inset: auto 0 0; grid-template-columns: 1fr auto; align-items: center; gap: 0.5rem; padding: 0.4rem 0.75rem; border-top: 1px solid var(--border); background: var(--card) }

@@ -34,6 +34,11 @@ pub fn color_at(tab: BrowserTab, canvas: Str, spot: Spot, turn: Int = 0) -> Text
   "#{color.r.hex(2)}{color.g.hex(2)}{color.b.hex(2)}"
 }
 
+pub fn brightness(tab: BrowserTab, canvas: Str, spot: Spot) -> Int {
+  (x, y) = pixel(tab, canvas, spot)
+  Int(tab.color_at(css(canvas), x, y).g)
+}
+
 pub const pole_red = "#ff3b4e"
 pub const line_cream = "#fff6e0"
 pub const players_hat = "#ffffff"
@@ -70,6 +75,23 @@ pub fn play_music(tab: BrowserTab) {
 pub fn win_round(edit game: Game) {
   game.settle(game.deal.perfect_dash)
   game.go_on()
+}
+
+// Wins the round that's open by its perfect dash, and goes on to the next.
+pub fn dash_through(tab: BrowserTab, edit game: Game) {
+  trace(tab, game.deal.perfect_dash)
+  play_music(tab)
+  tab.click("Next round")
+  win_round(edit game)
+}
+
+// Opens carousel 7 at a later round.
+pub fn open_round(number: Int) -> BrowserTab {
+  tab = open_fair(carousel: 7)
+  var game = Game(7)
+  for _ in 1..number { dash_through(tab, edit game) }
+
+  tab
 }
 
 // Opens a dialog in windows of several shapes, and closes it again.

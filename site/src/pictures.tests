@@ -1,7 +1,7 @@
 // No claim says what's painted, so these read the animals and their riders back from both canvases.
 import test_tabs { BrowserTab, css, wait }
 import ./helpers {
-  color_at, draw, first_deal, open_fair, pixel, play_music, players_hat, text_of, trace,
+  brightness, color_at, draw, first_deal, open_fair, play_music, players_hat, text_of, trace,
 }
 import ./rules/carousel { Fixture, Ring }
 import ./rules/game { Game }
@@ -16,11 +16,6 @@ with test_tabs
 fn on_animal(mount: Fixture, ahead: Int, above: Int) -> Spot {
   way = if first_deal().round.carousel.speed(mount.ring) < 0 { -1 } else { 1 }
   Point { x: F64(mount.home.radius + above), y: F64(way * ahead) }.spot().turned(mount.home.angle)
-}
-
-fn brightness(tab: BrowserTab, canvas: Str, spot: Spot) -> Int {
-  (x, y) = pixel(tab, canvas, spot)
-  Int(tab.color_at(css(canvas), x, y).g)
 }
 
 // An animal's saddle and tail have the color of the rival who's running for it.

@@ -67,7 +67,7 @@ fn plans_from_above(pen: Pen, camera: Camera, scene: Scene) {
 // others. They're dimmed, and so are the lines that cross them or are bound for them.
 fn plans_from_ring(pen: Pen, camera: Camera, scene: Scene, ring: Ring) {
   fixtures.paint(pen, camera, scene.round, scene.story)
-  scenery.dim_all_but(pen, ring)
+  scenery.dim_all_but(pen, camera, ring)
   for i, rival in scene.round.rivals {
     brush.faded(pen, if rival.mount.ring == ring { 1.0 } else { 0.3 }, () => {
       lines.rival(pen, camera, scene.story.rivals[i], rival.character.color)

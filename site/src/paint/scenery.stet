@@ -4,7 +4,7 @@ import math { tau }
 import ../rules/carousel { Carousel, Fixture, Ring, organ_radius, ring_width }
 import ../rules/round { Round }
 import ../rules/spot { Point, Spot, full_turn }
-import ./brush { Pen, cream, disc, hoop, placed, polar, stripes }
+import ./brush { Pen, cream, disc, faded, hoop, placed, polar, stripes }
 import ./camera { Camera, horizon }
 import ./figures
 import ./fixtures
@@ -12,6 +12,7 @@ import ./fixtures
 const axle = Point {}
 const fence = horizon - 150.0
 const trim = "#c9973f"
+const tooth_size = 380.0
 const arrow_spacing = 300.0
 
 data Deck { boards: Literal, stripe: Literal, horses: Literal, marks: Literal, stalls: Int }
@@ -27,6 +28,7 @@ pub fn paint(pen: Pen, camera: Camera, round: Round) {
   for ring in reverse Ring.all {
     placed(pen, axle, camera.ring_angle(ring), () => {
       deck(pen, ring)
+      if round.carousel.gripping.has(ring) { teeth(pen, ring) }
       if camera.viewpoint == :above { arrows(pen, round.carousel, ring) }
     })
 
@@ -36,12 +38,17 @@ pub fn paint(pen: Pen, camera: Camera, round: Round) {
   placed(pen, axle, camera.ground_angle(), () => organ(pen))
 }
 
-pub fn dim_all_but(pen: Pen, ring: Ring) {
+// The other rings' teeth are brought back a little, so that it's still plain which of them grip.
+pub fn dim_all_but(pen: Pen, camera: Camera, ring: Ring) {
   shadow = "rgb(20 11 29 / 0.7)"
   half = F64(ring_width / 2) + 90.0
   outside = F64(ring.lane) + half
   disc(pen, axle, F64(ring.lane) - half, shadow)
   hoop(pen, axle, (outside + fence) / 2.0, shadow, fence - outside)
+  for other in camera.carousel.gripping {
+    if other == ring { continue }
+    faded(pen, 0.35, () => placed(pen, axle, camera.ring_angle(other), () => teeth(pen, other)))
+  }
 }
 
 // Keeps what's painted to the boards of one ring.
@@ -77,6 +84,23 @@ fn deck(pen: Pen, ring: Ring) {
   lights(pen, edge, colors.stalls * 4)
 }
 
+// A ring that grips has a row of teeth along each of its edges.
+fn teeth(pen: Pen, ring: Ring) {
+  count = deck_of(ring).stalls * 4
+  pen.begin_path()
+  for side in [-1.0, 1.0] {
+    edge = F64(ring.lane) + side * (F64(ring_width / 2) - 30.0)
+    (point, half) = (edge - side * tooth_size, tooth_size / 2.0 / edge)
+    for i in 0..count {
+      angle = tau * (F64(i) + 0.5) / F64(count)
+      wedge(pen, polar(edge, angle - half), polar(point, angle), polar(edge, angle + half))
+    }
+  }
+
+  pen.fill_style = deck_of(ring).marks
+  pen.fill()
+}
+
 // Arrowheads point the way that a ring turns: one for the slowest ring, and three for the fastest.
 // They lie between the stalls, and there are enough that the animals can't hide them all.
 fn arrows(pen: Pen, carousel: Carousel, ring: Ring) {
@@ -89,15 +113,19 @@ fn arrows(pen: Pen, carousel: Carousel, ring: Ring) {
   for stall in 0..stalls {
     for head in 0..heads {
       along = arrow_spacing * (F64(head) - F64(heads - 1) / 2.0)
-      placed(pen, axle, tau * (F64(stall) + 0.5) / F64(stalls) + along / lane, () => {
-        pen.move_to(lane - 300.0, -way * 120.0)
-        pen.line_to(lane, way * 120.0)
-        pen.line_to(lane + 300.0, -way * 120.0)
-      })
+      angle = tau * (F64(stall) + 0.5) / F64(stalls) + along / lane
+      (front, back) = (angle + way * 120.0 / lane, angle - way * 120.0 / lane)
+      wedge(pen, polar(lane - 300.0, back), polar(lane, front), polar(lane + 300.0, back))
     }
   }
 
   brush.stroke(pen, deck_of(ring).marks, 110.0)
+}
+
+fn wedge(pen: Pen, from: Point, point: Point, to: Point) {
+  pen.move_to(from.x, from.y)
+  pen.line_to(point.x, point.y)
+  pen.line_to(to.x, to.y)
 }
 
 fn lights(pen: Pen, radius: F64, count: Int) {

@@ -1,8 +1,15 @@
-// Says in words how the player's dash ends.
-import ./carousel { Tick }
+// Says in words which rings grip, and how the player's dash ends.
+import ./carousel { Carousel, Tick }
 import ./round { Round }
 import ./story { Story, in_seconds }
 import ./walker { Seat }
+
+pub fn grip(carousel: Carousel) -> Text {
+  names = carousel.gripping.map(ring => ring.name)
+  last = names.last() else return "No ring grips yet."
+  if names.size == 1 { return "The {last} ring grips." }
+  "The {names[..names.size - 1].join(", ")} and {last} rings grip."
+}
 
 pub fn ending(round: Round, story: Story) -> Text {
   told = outcome(round, story)

@@ -49,6 +49,12 @@ pub view Booth() {
       <Teller/>
     }
     <Seats/>
+    if not progress.round.carousel.gripping.is_empty() {
+      <p class="key">
+        <b>"Teeth"</b>
+        " mark a ring that grips. It carries you round whenever you stand on it."
+      </p>
+    }
     <p class="key">
       <b>"Arrowheads"</b>
       " show which way each ring turns. The more it has in a row, the faster it goes."

@@ -1,5 +1,6 @@
 // The page's title, and how the game stands.
 import icons { Icon }
+import ../rules/commentary
 import ../rules/game { rounds, tickets_per_game }
 import ../sound/organ
 import ../state/commands
@@ -8,6 +9,7 @@ import ../state/progress
 pub view Marquee() {
   <header class="marquee">
     <h1>"Musical Chairs " <small>"on the Carousel"</small></h1>
+    <p id="grip">{commentary.grip(progress.round.carousel)}</p>
     <dl>
       <div><dt>"Round"</dt><dd id="round">"{progress.current.round_number()} of {rounds}"</dd></div>
       <div><dt>"Tickets"</dt><dd><Tickets left={progress.current.tickets}/></dd></div>
