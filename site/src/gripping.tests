@@ -1,8 +1,11 @@
 // The rings that grip, as the page shows them. These all play carousel 7.
 import test_tabs { BrowserTab, css }
-import ./helpers { brightness, dash_through, open_fair, text_of }
+import ./helpers {
+  brightness, color_at, dash_through, draw, line_cream, open_fair, open_round, players_hat, text_of,
+}
 import ./rules/carousel { Ring }
 import ./rules/game { Game }
+import ./rules/samples { at }
 import ./rules/spot { Spot }
 
 with test_tabs
@@ -47,4 +50,35 @@ test "each round names the rings that grip, and both pictures give just those te
     tab.resize(width, 800)
     for part in ["html", "header", "header *"] { expect not tab.overflows_horizontally(css(part)) }
   }
+}
+
+// How many of 12 places along 1.3 m of the picture from above are as light as a dash.
+fn dash_count(tab: BrowserTab, spot: Spot) -> Int {
+  List
+    .filled_by(12, i => spot.turned(i * 620_000 / spot.radius))
+    .count(place => brightness(tab, "#above", place) > 190)
+}
+
+// In round 3 the inner ring turns 2.44° a tick counterclockwise, and the middle 1.43° clockwise.
+test "someone who stops on a gripping ring is carried along the dashes, and is still in its view" {
+  set_time_limit(2m)
+  tab = open_round(3)
+
+  // This line ends at tick 42, and the music at 210, by when the ring has taken it to 330°.
+  expect dash_count(tab, at(5100, 250)) == 0
+  draw(tab, [at(5050, 90)])
+  expect 3 <= dash_count(tab, at(5100, 250)) <= 9 and dash_count(tab, at(5100, 15)) == 0
+
+  // This one is carried nearly all the way round.
+  draw(tab, [at(2850, 90)])
+  expect 3 <= dash_count(tab, at(2900, 190)) <= 9
+  for (tick, angle) in [(64, 9000), (94, 1680)] {
+    tab.type("Time", "{tick}")
+    expect color_at(tab, "#above", Spot { radius: 2900, angle }) == players_hat
+    expect color_at(tab, "#riding", at(2900, 90), turn: 244 * 64) == players_hat
+  }
+
+  // The outer ring doesn't grip yet.
+  draw(tab, [at(7300, 90)])
+  expect dash_count(tab, at(7300, 65)) == 0 and dash_count(tab, at(7300, 105)) == 0
 }

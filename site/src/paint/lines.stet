@@ -2,6 +2,7 @@
 // into loops when the camera rides a ring.
 import browser
 import ../rules/carousel { Tick, ticks_per_second }
+import ../rules/spot { full_turn }
 import ../rules/story { Track }
 import ./brush { Pen, cream, dashed, disc, hoop, ink, stroke }
 import ./camera { Camera }
@@ -22,18 +23,32 @@ pub fn rival(pen: Pen, camera: Camera, track: Track, color: Str) {
   hoop(pen, end, 170.0, color, 80.0)
 }
 
-// To a rider, someone who waits at the tip of their line drifts on round the ring, and meets
-// what's in the way until they sit or the music stops.
+// Someone who stands at the tip of their line goes on moving in any view that doesn't turn as they
+// do, and meets what's in the way until they sit or the music stops.
 pub fn player_and_wait(pen: Pen, camera: Camera, track: Track) {
   if track.walked == 0 { return }
   until = track.seat?.since else (track.spots.size - 1)
-  trace(pen, camera, track, track.walked, until)
+  last = if camera.viewpoint == :above { end_of_lap(camera, track, until) } else { until }
+  trace(pen, camera, track, track.walked, last)
   dashed(pen, 200.0, () => stroke(pen, cream, 70.0))
   player(pen, camera, track)
 }
 
-pub fn player(pen: Pen, camera: Camera, track: Track) {
-  if track.walked == 0 { return }
+// A second lap would show nothing new, and would fill in the gaps between the first one's dashes.
+fn end_of_lap(camera: Camera, track: Track, until: Tick) -> Tick {
+  var turned = 0
+  for tick in track.walked..until {
+    if track.at(tick + 1) != track.at(tick) {
+      turned += camera.carousel.drift(track.at(tick)).abs()
+    }
+
+    if turned > full_turn { return tick }
+  }
+
+  until
+}
+
+fn player(pen: Pen, camera: Camera, track: Track) {
   trace(pen, camera, track, 0, track.walked)
   stroke(pen, ink, 240.0)
   stroke(pen, cream, 140.0)

@@ -48,10 +48,11 @@ fn heading(camera: Camera, track: Track) -> F64 {
   brush.bearing(track.at(0).point()) + pi + camera.ground_angle()
 }
 
-// How far the left foot is ahead.
+// How far the left foot is ahead. Someone who's being carried keeps their feet still.
 fn swing(camera: Camera, track: Track) -> F64 {
   tick = camera.tick()
-  is_walking = tick < track.walked and track.at(tick) != track.at(tick + 1)
+  (here, next) = (track.at(tick), track.at(tick + 1))
+  is_walking = tick < track.walked and next != here and next != camera.carousel.carry(here)
   if is_walking { 380.0 * (camera.time * 0.6).sin() } else { 0.0 }
 }
 

@@ -60,7 +60,7 @@ fn plans_from_above(pen: Pen, camera: Camera, scene: Scene) {
     fixtures.paint_ghosts(pen, Camera { ..camera, time: F64(arrival) }, scene.round, scene.story)
   }
 
-  lines.player(pen, camera, scene.story.player)
+  lines.player_and_wait(pen, camera, scene.story.player)
 }
 
 // Only the chosen ring stands still, so a bent line says nothing about what it crosses on the
