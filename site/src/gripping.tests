@@ -1,5 +1,5 @@
 // The rings that grip, as the page shows them. These all play carousel 7.
-import test_tabs { BrowserTab, css }
+import test_tabs { BrowserTab, css, wait }
 import ./helpers {
   brightness, color_at, dash_through, draw, line_cream, open_fair, open_round, players_hat, text_of,
 }
@@ -81,4 +81,60 @@ test "someone who stops on a gripping ring is carried along the dashes, and is s
   // The outer ring doesn't grip yet.
   draw(tab, [at(7300, 90)])
   expect dash_count(tab, at(7300, 65)) == 0 and dash_count(tab, at(7300, 105)) == 0
+}
+
+test "a Wait on a gripping ring draws an arc, which is edited like the rest of the line" {
+  set_time_limit(2m)
+  tab = open_round(3)
+  tab.click("Ask the fortune teller")
+  draw(tab, [at(5050, 90)])
+  expect text_of(tab, "#ending") == "You miss the Unicorn by 1.89 m."
+  for _ in 0..5 { tab.click("Wait 0.2s") }
+  expect text_of(tab, "#line-time") == "2.40s"
+  expect text_of(tab, "#ending") == "You miss the Unicorn by 1.89 m."
+  arc_end = Spot { radius: 5100, angle: 13_290 }
+  expect color_at(tab, "#above", arc_end) == line_cream
+
+  draw(tab, [arc_end, at(5100, 120)])
+  expect text_of(tab, "#ending") == "You reach the Unicorn at 2.77s, 1.10s before Zita."
+  for time in ["2.40s", "2.20s"] {
+    tab.click("Undo")
+    expect text_of(tab, "#line-time") == time
+  }
+
+  // A press on the arc's twelfth step cuts it there.
+  draw(tab, [at(5100, 107)])
+  expect text_of(tab, "#line-time") == "1.80s"
+  tab.focus(css("#above"))
+  for (key, time) in [("down", "1.70s"), ("w", "1.90s"), ("up", "2.00s")] {
+    tab.press(key)
+    expect text_of(tab, "#line-time") == time
+  }
+}
+
+test "a miss isn't explained until the music has played, or the fortune teller is asked" {
+  set_time_limit(2m)
+  tab = open_round(2)
+  draw(tab, [at(2850, 90)])
+  expect not tab.screen().contains("You miss")
+
+  // The button takes no press just after "Next round".
+  wait(500ms)
+  tab.click("Start the music")
+  wait(5s)
+  expect tab.is_visible("The music is playing…") and not tab.screen().contains("You miss")
+  wait(3s)
+  expect tab.screen().contains("You miss")
+  expect text_of(tab, "#ending") == "You miss the Zebra by 2.33 m. That costs a ticket."
+
+  tab.click("Try again")
+  expect not tab.screen().contains("You miss")
+  tab.click("Ask the fortune teller")
+  expect text_of(tab, "#ending") == "You miss the Zebra by 2.33 m."
+}
+
+test "the help explains gripping" {
+  tab = open_fair()
+  tab.click("How to play")
+  expect tab.has_text(css("dialog"), "The inner ring grips from round 2")
 }

@@ -54,7 +54,7 @@ view Tools() {
   <footer>
     <button
       class="ghost small"
-      data-tip="Stand still at the end of your line, to let a pole go by"
+      data-tip="Stand at the end of your line, to let a pole go by or a gripping ring carry you"
       data-tip-keys="W"
       disabled={not sketch.can_extend}
       on.click={sketch.wait()}

@@ -47,6 +47,13 @@ view Steps() {
       "onto the first empty animal in reach. The earliest arrival keeps it, and ties go to you."
     </li>
     <li>
+      <b>"Mind the rings that grip. "</b>
+      "The inner ring grips from round 2, the middle from round 3 and the outer from round 4. They "
+      "have teeth. Stand on one, for a Wait or at the end of your line, and it carries you round "
+      "along the dashes, so its animals get no nearer. It doesn't carry you while you walk, or "
+      "while you're on the floor."
+    </li>
+    <li>
       <b>"Ride along to check. "</b>
       "In the second picture one ring stands still, and your line bends instead. Whatever it "
       "touches on that ring, you'll really meet. A pole floors you for {in_seconds(daze_ticks)}, "
