@@ -2,6 +2,7 @@
 import random { Rng }
 import ./carousel { Tick, longest_tune }
 import ./route { Route, innermost, outermost, stride }
+import ./rulebook { has_no_wait }
 import ./spot { Spot, full_turn }
 
 const pieces = 40
@@ -9,6 +10,8 @@ const tries = 60
 
 // Looks for a curve between two spots that takes from `least` to `most` ticks to walk.
 pub fn find(edit rng: Rng, from: Spot, to: Spot, least: Int, most: Int) -> Route? {
+  claim if result is some(route) { has_no_wait(route) }
+
   for _ in 0..tries {
     corners = random_curve(edit rng, from, to) else continue
 

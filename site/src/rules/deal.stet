@@ -7,7 +7,9 @@ import ./curve
 import ./ride { Ride }
 import ./round { Rival, Round, animal_reach, pole_reach }
 import ./route { Route }
-import ./rulebook { grips_as_in_round, has_clear_run, is_well_laid, turns_at_different_rates }
+import ./rulebook {
+  grips_as_in_round, has_clear_run, has_no_wait, is_well_laid, turns_at_different_rates,
+}
 import ./spot { Spot, full_turn }
 
 pub const brass_per_round = 3
@@ -34,6 +36,10 @@ pub fn deal(seed: Int, level: Level, characters: [Character]) -> Deal {
   claim is_well_laid(result.round)
   claim turns_at_different_rates(result.round.carousel)
   claim grips_as_in_round(level + 1, result.round.carousel)
+
+  // No dealt line has a wait, so none can have the wrong arc.
+  claim every rival in result.round.rivals { has_no_wait(rival.route) }
+  claim has_no_wait(result.perfect_dash)
 
   var rng = random.stream(seed, level)
   loop {
@@ -85,6 +91,8 @@ fn propose(edit rng: Rng, level: Level, characters: [Character]) -> Deal? {
     found.round.rivals.map(rival => rival.character) == characters
       and turns_at_different_rates(found.round.carousel)
       and grips_as_in_round(level + 1, found.round.carousel)
+      and has_no_wait(found.perfect_dash)
+      and every rival in found.round.rivals { has_no_wait(rival.route) }
   }
 
   var round = Round { carousel: random_carousel(edit rng, level), music: 0, start: player_start }
@@ -142,7 +150,7 @@ fn find_rival(
   ring: Ring,
   level: Level,
 ) -> Rival? {
-  claim if result is some(rival) { rival.character == character }
+  claim if result is some(rival) { rival.character == character and has_no_wait(rival.route) }
 
   pace = character.pace - 3 * level
   for _ in 0..10 {

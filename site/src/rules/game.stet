@@ -35,10 +35,10 @@ pub type Game {
   claim @rivals.all_distinct(rival => rival)
   claim every win in @wins { not @rivals.has(win.left_standing) }
   claim is_well_laid(@deal.round)
-  claim grips_as_in_round(@wins.size + Int(@stage != :won), @deal.round.carousel)
 
 pub fn Game.new(seed: Int) -> Game {
   claim result.stage == :open and result.wins.is_empty() and result.tickets == tickets_per_game
+  claim grips_as_in_round(1, result.deal.round.carousel)
 
   Game { seed, deal: deal(seed, 0, Character.all), rivals: Character.all }
 }
@@ -113,7 +113,9 @@ pub fn Game.go_on(edit self) {
   claim if has_ended { identical(self, old self) } else { @stage == :open }
   claim @rivals == old @rivals and @wins == old @wins and @tickets == old @tickets
   claim if old @stage == :won and not has_ended {
-    @deal.round.rivals.size == old @deal.round.rivals.size - 1 and not @has_paid_teller
+    @deal.round.rivals.size == old @deal.round.rivals.size - 1
+      and grips_as_in_round(@wins.size + 1, @deal.round.carousel)
+      and not @has_paid_teller
   } else {
     @deal == old @deal and @has_paid_teller == old @has_paid_teller
   }

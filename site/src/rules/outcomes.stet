@@ -1,12 +1,14 @@
 // What follows over a whole round from the rulebook's rules for each tick.
-import ./carousel { Tick }
+import ./carousel { Carousel, Ring, Tick }
 import ./crowd { Crowd }
 import ./round { Round, animal_reach }
 import ./route { Route }
 import ./rulebook {
-  as_drawn, has_clear_run, has_only_waits_after, has_rider, is_arriving, is_fair_to, is_played,
-  is_riding, is_well_laid, touches_pole, whereabouts,
+  after_standing, as_drawn, gap_to, has_clear_run, has_only_waits_after, has_rider, is_arriving,
+  is_chance, is_drawn_for, is_fair_to, is_on, line_of, is_played, is_riding, is_walked,
+  is_well_laid, touches_pole, whereabouts,
 }
+import ./spot { Spot }
 import ./walker { Walker, daze_ticks }
 
 // A line can be trusted. Until they meet a pole or sit down, the player is just where the line that
@@ -25,6 +27,74 @@ pub proof fn line_is_kept_to(crowds: [Crowd], route: Route, round: Round, tick: 
   claim (player.daze > 0) == touches_pole(player.spot, round, tick)
 
   if tick > 1 { line_is_kept_to(crowds, route, round, tick - 1) }
+}
+
+// Whoever stands on a gripping ring keeps to the same spot of that ring, and nobody else on foot is
+// ever carried. This is worded by what that ring's rider sees, so that it checks `after_standing`.
+pub proof fn only_standing_is_carried(
+  crowds: [Crowd],
+  route: Route,
+  round: Round,
+  i: Int,
+  tick: Tick,
+) {
+  require is_played(crowds, route, round), 0 <= i <= round.rivals.size, 1 <= tick <= round.music
+  require is_drawn_for(line_of(i, route, round), round.carousel), route.spots[0] == round.start
+  require crowds[tick - 1].walkers[i].seat is none
+
+  spec carousel = round.carousel
+  spec line = line_of(i, route, round)
+  spec before = crowds[tick - 1].walkers[i]
+  spec spot = crowds[tick].walkers[i].spot
+  spec has_stride = before.steps + 1 < line.spots.size and not line.waits[before.steps + 1]
+  claim every ring: Ring {
+    if before.daze == 0
+        and not has_stride
+        and carousel.gripping.has(ring)
+        and is_on(ring, before.spot) {
+      carousel.seen_from(:riding(ring), spot, tick)
+        == carousel.seen_from(:riding(ring), before.spot, tick - 1)
+    }
+  }
+
+  // Anyone who's on the floor stays put, and so does anyone who stands where nothing grips.
+  spec is_gripped = any ring: Ring { carousel.gripping.has(ring) and is_on(ring, before.spot) }
+  claim if before.daze > 0 or not (has_stride or is_gripped) { spot == before.spot }
+
+  // A stride goes from and to just where it was drawn, however late it is.
+  claim if before.daze == 0 and has_stride {
+    before.spot == line.spots[before.steps] and spot == line.spots[before.steps + 1]
+  }
+
+  is_on_their_line(crowds, route, round, i, tick - 1)
+  prove is_walked(before, crowds[tick].walkers[i], line, round, tick)
+  prove if before.daze == 0 and not has_stride { spot == after_standing(before.spot, carousel, 1) }
+  prove every ring: Ring {
+    carousel.seen_from(:riding(ring), before.spot.turned(carousel.speed(ring)), tick)
+      == carousel.seen_from(:riding(ring), before.spot, tick - 1)
+  } by {
+    turns_with_the_view(carousel, ring, before.spot, tick)
+  }
+}
+
+proof fn turns_with_the_view(carousel: Carousel, ring: Ring, spot: Spot, tick: Tick) {
+  require tick >= 1
+
+  claim carousel.seen_from(:riding(ring), spot.turned(carousel.speed(ring)), tick)
+    == carousel.seen_from(:riding(ring), spot, tick - 1)
+}
+
+proof fn is_on_their_line(crowds: [Crowd], route: Route, round: Round, i: Int, tick: Tick) {
+  require is_played(crowds, route, round), 0 <= i <= round.rivals.size, tick <= round.music
+  require route.spots[0] == round.start
+
+  spec line = line_of(i, route, round)
+  spec walker = crowds[tick].walkers[i]
+  claim if walker.seat is none and walker.steps + 1 < line.spots.size {
+    walker.spot == line.spots[walker.steps]
+  }
+
+  if tick > 0 { is_on_their_line(crowds, route, round, i, tick - 1) }
 }
 
 // Nobody, even in the saddle or on the floor, is ever hit by a pole that's somewhere else.
@@ -150,6 +220,19 @@ pub proof fn no_empty_animal_passes_by(
   }
 
   tip_is_known(crowds, route, round, tick)
+}
+
+// A player who ends with no seat never had an empty animal in reach once they'd stopped.
+pub proof fn every_chance_is_missed(crowds: [Crowd], route: Route, round: Round) {
+  require is_played(crowds, route, round), crowds[round.music].walkers[0].seat is none
+
+  claim every animal in 0..round.rivals.size {
+    every tick in 1..=round.music {
+      if is_chance(animal, tick, crowds, round) { gap_to(animal, tick, crowds, round) > 0 }
+    }
+  }
+
+  seat_is_kept(crowds, route, round, 0, round.music)
 }
 
 // A player with nowhere left to walk counts as being at their tip, even after a spell on the floor.

@@ -3,7 +3,9 @@ import ./carousel { Fixture, Tick, longest_tune, ring_under }
 import ./crowd { Crowd }
 import ./round { Round, animal_reach, brass_reach }
 import ./route { Route }
-import ./rulebook { is_first_touch, is_hit, is_moved, is_nearest_miss, is_played, is_seated_fairly }
+import ./rulebook {
+  is_first_touch, is_hit, is_least_gap, is_moved, is_nearest_miss, is_played, is_seated_fairly,
+}
 import ./spot { Spot }
 import ./walker { Seat }
 
@@ -67,6 +69,8 @@ pub fn Ride.nearest_miss(self, round: Round) -> Miss? {
 }
 
 fn Ride.least_gap(self, animal: Size, round: Round) -> Int? {
+  claim is_least_gap(result, animal, @crowds.size, @crowds, round)
+
   mount = round.rivals[animal].mount
   var least: Int? = none
   for tick in 1..@crowds.size {

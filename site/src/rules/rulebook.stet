@@ -60,6 +60,10 @@ pub spec fn as_drawn(line: Route, carousel: Carousel, tick: Tick) -> Spot {
   }
 }
 
+pub spec fn has_no_wait(line: Route) -> Bool {
+  every step in 1..line.spots.size { not line.waits[step] }
+}
+
 pub spec fn has_only_waits_after(steps: Int, line: Route) -> Bool {
   every step in steps + 1..line.spots.size { line.waits[step] }
 }
@@ -222,6 +226,25 @@ pub spec fn is_chance(animal: Int, tick: Tick, crowds: [Crowd], round: Round) ->
 pub spec fn gap_to(animal: Int, tick: Tick, crowds: [Crowd], round: Round) -> Int {
   place = whereabouts(round.rivals[animal].mount, round, tick)
   crowds[tick].walkers[0].spot.distance_to(place) - animal_reach
+}
+
+// The least gap at any of the player's chances at an animal before `end`, if they have any.
+pub spec fn is_least_gap(
+  least: Int?,
+  animal: Int,
+  end: Int,
+  crowds: [Crowd],
+  round: Round,
+) -> Bool {
+  match least {
+    none => every tick in 1..end { not is_chance(animal, tick, crowds, round) }
+    some(gap) => (any tick in 1..end {
+      is_chance(animal, tick, crowds, round) and gap_to(animal, tick, crowds, round) == gap
+    })
+      and every tick in 1..end {
+        if is_chance(animal, tick, crowds, round) { gap <= gap_to(animal, tick, crowds, round) }
+      }
+  }
 }
 
 // A miss is the nearest of all the chances, if there's any. Of equals, it's the first listed.

@@ -85,6 +85,9 @@ pub fn Story.of(round: Round, route: Route) -> Story {
     result.seat_without_poles == ride.crowds[round.music].walkers[0].seat
   }
 
+  // Nobody is told that they missed an animal that was in their reach.
+  claim if result.miss is some(miss) { miss.gap > 0 }
+
   // A winner is never told of a miss.
   claim if result.player.seat is not none {
     result.miss is none and result.seat_without_poles is none
@@ -113,6 +116,7 @@ pub fn Story.of(round: Round, route: Route) -> Story {
   }
 
   if story.player.seat is none {
+    proof outcomes.every_chance_is_missed(ride.crowds, route, round)
     story.miss = ride.nearest_miss(round)
     story.seat_without_poles = Ride(Round { ..round, poles: [] }, route).player_seat()
   }
