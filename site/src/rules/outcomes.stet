@@ -1,14 +1,13 @@
 // What follows over a whole round from the rulebook's rules for each tick.
-import ./carousel { Carousel, Ring, Tick }
+import ./carousel { Ring, Tick }
 import ./crowd { Crowd }
 import ./round { Round, animal_reach }
 import ./route { Route }
 import ./rulebook {
-  after_standing, as_drawn, gap_to, has_clear_run, has_only_waits_after, has_rider, is_arriving,
-  is_chance, is_drawn_for, is_fair_to, is_on, line_of, is_played, is_riding, is_walked,
-  is_well_laid, touches_pole, whereabouts,
+  as_drawn, gap_to, has_clear_run, has_only_waits_after, has_rider, is_arriving, is_chance,
+  is_drawn_for, is_fair_to, is_on, line_of, is_played, is_riding, is_walked, is_well_laid,
+  touches_pole, whereabouts,
 }
-import ./spot { Spot }
 import ./walker { Walker, daze_ticks }
 
 // A line can be trusted. Until they meet a pole or sit down, the player is just where the line that
@@ -68,20 +67,6 @@ pub proof fn only_standing_is_carried(
 
   is_on_their_line(crowds, route, round, i, tick - 1)
   prove is_walked(before, crowds[tick].walkers[i], line, round, tick)
-  prove if before.daze == 0 and not has_stride { spot == after_standing(before.spot, carousel, 1) }
-  prove every ring: Ring {
-    carousel.seen_from(:riding(ring), before.spot.turned(carousel.speed(ring)), tick)
-      == carousel.seen_from(:riding(ring), before.spot, tick - 1)
-  } by {
-    turns_with_the_view(carousel, ring, before.spot, tick)
-  }
-}
-
-proof fn turns_with_the_view(carousel: Carousel, ring: Ring, spot: Spot, tick: Tick) {
-  require tick >= 1
-
-  claim carousel.seen_from(:riding(ring), spot.turned(carousel.speed(ring)), tick)
-    == carousel.seen_from(:riding(ring), spot, tick - 1)
 }
 
 proof fn is_on_their_line(crowds: [Crowd], route: Route, round: Round, i: Int, tick: Tick) {
