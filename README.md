@@ -13,6 +13,7 @@ It's written in Stet, whose pages are experimental. It has only been tried in Ch
 
 1. **Draw** a line from "You" over the still picture. Dashed circles show where the animals and the
    brass rings will be when you reach its end. Press on the line to draw again from there.
+   Arrowheads show which way each ring turns: one for the slowest, and three for the fastest.
 2. **Check** the second picture. It rides one ring, which stands still while your line bends into
    loops, so you can see which of that ring's poles you'd hit. Dashes carry the line on while you
    wait at its end. The time slider moves both pictures.
@@ -29,6 +30,8 @@ random carousel. The browser keeps your best score and whether the sound is on.
 
 No ring grips in round 1, the inner does in round 2, the inner and middle in round 3, and all three
 in rounds 4 and 5. A place on a border belongs to the ring inside it. The boardwalk never grips.
+The top of the page names the rings that do, and both pictures give them teeth. From above, dashes
+show where you'll be carried after your line ends, for up to one lap.
 
 - Whoever stands on a gripping ring, player or rival, turns with it. Standing is a Wait, or any tick
   after the line's last step. Walking is the same on any ring.
@@ -64,50 +67,76 @@ constants, such as each reach. Those are only tested. No proof says that the cod
   above. No view changes the distance between two things, and a ring's poles and animals stand still
   in its own view. On a tick, the camera puts each walker, step, pole, brass ring and animal at just
   that place. Between two ticks it blends the two places in a straight line.
-- Only tested: that the blends agree. A straight line cuts the corner of a turn, so between ticks the
-  pictures can differ a little: by under 6 mm, a fifth of a pixel, for a walker at the fence. That
-  both canvases get the same clock, and that things are painted where the camera says, is tested by
-  reading their pixels.
+- Only tested: that the blends agree. A straight line cuts the corner of a turn, so between ticks
+  the pictures can differ a little: by under 6 mm, a fifth of a pixel, for a walker at the fence.
+  That both canvases get the same clock, and that things are painted where the camera says, is
+  tested by reading their pixels.
 
 **Each animal seats exactly one rider: the earliest arrival, with ties going to the player.**
 
-- Proved, for any round and any line: no animal ever has two riders, and a rider is never unseated. A
-  seat only goes to someone who has the animal in reach where it is at that tick, while they stand at
-  the end of their line or as the music stops. Nobody who's left standing there loses it to a later
-  arrival, and the player doesn't lose it to a tie. No empty animal passes a player who's on their
-  feet and has nowhere left to walk.
-- Proved, for any round that's dealt and any line: when the music stops, every animal has exactly one
-  rider, and exactly one walker has no seat.
-- Checked on every deal: each rival's line misses the poles and ends in time, beside their own animal
-  and no other. The last proof rests on that, and a round that fails is dealt again.
+- Proved, for any round and any line: no animal ever has two riders, and a rider is never unseated.
+  A seat only goes to someone who has the animal in reach where it is at that tick, while they stand
+  at the end of their line or as the music stops. Nobody who's left standing there loses it to a
+  later arrival, and the player doesn't lose it to a tie. No empty animal passes a player who's on
+  their feet and has nowhere left to walk.
+- Proved, for any round that's dealt and any line: when the music stops, every animal has exactly
+  one rider, and exactly one walker has no seat.
+- Checked on every deal: each rival's line misses the poles and ends in time, beside their own
+  animal and no other. The last proof rests on that, and a round that fails is dealt again.
+
+**Whoever stands on a gripping ring keeps to the same spot of it, and nobody else is carried.**
+
+- Proved, for the player and the rivals at every tick on foot: someone who stands on a gripping ring
+  doesn't move in that ring's view. Someone who's on the floor, or stands anywhere else, doesn't
+  move from above. A stride goes from and to just where it was drawn. Each round grips as listed
+  above.
+- That holds of a line that starts at "You" and whose waits were drawn for that round. It's proved
+  that Wait draws the right arc for the carousel that it's given, and that no dealt line has a wait.
+  That the page gives it the right carousel is only tested, after every event in the page tests.
+- Only tested: the teeth, the arrowheads, the dashes and the sentence that names the rings.
+
+**What's said of a miss is true of that line in that round.**
+
+- Proved, for any round and any line: the animal and the distance in a loser's story are the nearest
+  miss as it's defined above, there's none only if there's no such animal or tick, and the distance
+  is more than nothing. The seat "without the poles" is the one that the same line gets when the
+  round is run with none. A winner's story has neither.
+- Only tested, by examples and against a plain model: the words, the rounding, and the arrival at an
+  animal that's taken. That nothing is said too soon is tested on the page.
+
+**A carousel's number deals the same rounds as before the rings gripped.** That's only tested, by a
+checksum of twenty carousels. It was compared once for 3,000. Who goes out can differ, since a
+robbed rival may now be carried, and then so do the later rounds.
 
 **Collisions use where a pole is at that moment.**
 
 - Proved, for every tick of any round: whoever is on their feet takes the next step of their own
-  line, or waits at its end, and is floored exactly if they're in reach of a pole that's been turned
-  to that tick. They stay down for the whole daze. A rider is wherever their animal is, from the tick
-  after they sit. Nobody is hit by a pole that's somewhere else. A brass ring is grabbed at the first
-  tick at which it's in reach.
+  line, or stands at its end, and is floored exactly if they're in reach of a pole that's been
+  turned to that tick. They stay down for the whole daze. A rider is wherever their animal is, from
+  the tick after they sit. Nobody is hit by a pole that's somewhere else. A brass ring is grabbed at
+  the first tick at which it's in reach.
 - There are 30 ticks a second, so a graze between two of them is a miss. The deepest one found in
-  30,000 random lines came 18 mm into a pole's reach of 450.
+  30,000 random lines came 18 mm into a pole's reach of 450. For someone who's carried along a
+  ring's edge, past the next ring's poles, it works out at up to about 40.
 
 **There's one seat fewer each round.**
 
 - Proved: the first round has five animals, and each later one has one fewer, which are those of the
-  rivals who are left. A win puts out just the rival with no seat, who never comes back, and takes no
-  ticket. A loss takes one ticket and keeps the same round. A round is counted once.
-- Only tested, after every event in the page tests: the page settles a round as it showed it, and its
-  line starts at "You" and ends with the music or before.
+  rivals who are left. A win puts out just the rival with no seat, who never comes back, and takes
+  no ticket. A loss takes one ticket and keeps the same round. A round is counted once.
+- Only tested, after every event in the page tests: the page settles a round as it showed it, and
+  its line starts at "You" and ends with the music or before.
 
 These are proved too:
 
 - In every round that's dealt, all three rings turn, and no two at the same rate.
 - The story of a round, which the pictures and the score come from, has the places, bumps, seats and
   brass rings of the round that was run. Before it's run, the player is shown on the line as it's
-  drawn. The words, the list of seats and how much of a line is painted are only tested.
-- No line goes through the organ, leaves the boardwalk or has an overlong stride. Each step is
-  checked as it's added. Drawing on never changes the line so far. That a line does reach where you
-  point, and that a wait is as long as it says, are only tested.
+  drawn, and carried on from its end. The words, the list of seats and how much of a line is painted
+  are only tested.
+- No line goes through the organ, leaves the boardwalk or has an overlong stride. Each stride is
+  checked as it's added, and an arc isn't one. Drawing on never changes the line so far. That a line
+  does reach where you point, and that the Wait button adds 0.2s, are only tested.
 - A win's receipt always adds up to more than nothing. The amounts are only tested.
 
 Every round has a perfect dash, which gets a seat and all three brass rings and hits no pole. That's
