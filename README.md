@@ -9,6 +9,14 @@ animal has a rival running for it. Draw a dash that gets you to one first.
 
 It's written in Stet, whose pages are experimental. It has only been tried in Chromium.
 
+## A question for the owner
+
+**May a rival's line bend on a retry?** The poles and animals don't wait for the head start. In 15%
+to 32% of retries, by the round, a rival who walked the same line 0.2s late would be floored, or
+find their animal gone by. It would stay empty, and two people could be left standing. So that
+rival's line is bent, and they're still due exactly 0.2s later. Felix's is, in rounds 4 and 5 of
+carousel 7.
+
 ## How to play
 
 1. **Draw** a line from "You" over the still picture. Dashed circles show where the animals and the
@@ -18,7 +26,8 @@ It's written in Stet, whose pages are experimental. It has only been tried in Ch
    loops, so you can see which of that ring's poles you'd hit. Dashes carry the line on while you
    wait at its end. The time slider moves both pictures.
 3. **Start the music.** If you get a seat, one rival is out and the next round has a seat fewer. If
-   you don't, you spend one of three tickets and try the round again. There are five rounds.
+   you don't, you spend one of three tickets and try the round again, with a head start. There are
+   five rounds.
 
 A fortune teller shows how your line will end while you draw it. She's free in the first round, and
 after that takes half of the round's points. "How to play" lists the points and the keys, and the
@@ -41,6 +50,17 @@ show where you'll be carried after your line ends, for up to one lap.
   included, follows as drawn, late.
 - You arrive once you have nowhere left to walk. A Wait at the end of the line counts, and one in
   its middle doesn't.
+
+## A head start on a retry
+
+After "Try again", every rival stands at their start for the first 0.2s of the music, and is due
+0.2s later. A third try is the same race as the second. A first try at any round has no head start.
+
+- The rings, animals, poles, brass rings and music are as they were, and your line is kept.
+- A rival walks the same line as before, unless that would now meet a pole or miss their animal.
+  Then it's bent so that it doesn't, and takes just as many steps.
+- From the press of "Try again", all that's shown, said and scored goes by the new times. "Watch a
+  perfect dash" shows the round as you last played it.
 
 ## What's said of a miss
 
