@@ -3,7 +3,7 @@ import random { Rng }
 import ./carousel { Tick, longest_tune }
 import ./route { Route, innermost, outermost, stride }
 import ./rulebook { has_no_wait }
-import ./spot { Spot, full_turn }
+import ./spot { Point, Spot, full_turn }
 
 const pieces = 40
 const tries = 60
@@ -23,6 +23,24 @@ pub fn find(edit rng: Rng, from: Spot, to: Spot, least: Int, most: Int) -> Route
   }
 
   none
+}
+
+// Pulls a line's end to `to`, and its middle aside at random, by less than `sway` in x and y.
+// The new line has just `steps` steps, so it may stop short. It's none if it gets there sooner.
+pub fn bend(edit rng: Rng, line: Route, to: Spot, sway: Int, steps: Tick) -> Route? {
+  shift = to.point() - line.tip().point()
+  xs = [0, rng.between(-sway, sway), rng.between(-sway, sway), 0]
+  ys = [0, rng.between(-sway, sway), rng.between(-sway, sway), 0]
+
+  var route = Route(line.start())
+  for piece in 1..=pieces {
+    along = F64(piece) / F64(pieces)
+    aside = Point { x: F64(bezier(xs, along)), y: F64(bezier(ys, along)) }
+    corner = line.after(line.ticks() * piece / pieces).point() + shift * along + aside
+    route.head_for(corner.spot(), steps)
+  }
+
+  if route.ticks() == steps { route } else { none }
 }
 
 // The radius and the angle each follow a Bézier curve, so the line sweeps round the carousel. It's

@@ -66,7 +66,7 @@ fn Deal.is_sound(self) -> Bool {
 }
 
 // This is what leaves no animal empty, whatever the player does.
-fn is_run_clear(round: Round, rival: Int) -> Bool {
+pub fn is_run_clear(round: Round, rival: Int) -> Bool {
   require 0 <= rival < round.rivals.size
 
   claim result == has_clear_run(rival, round)

@@ -129,6 +129,16 @@ fn stride_toward(from: Spot, goal: Spot) -> Spot {
   from.turned(if is_clockwise { turn } else { -turn })
 }
 
+// The same line, for someone who first stands at its start, where nothing may grip.
+pub fn Route.delayed(self, ticks: Tick) -> Route {
+  require @ticks() + ticks <= longest_tune
+
+  Route {
+    spots: List.filled(ticks, @start()) + @spots,
+    waits: [false] + List.filled(ticks, true) + @waits[1..],
+  }
+}
+
 // Keeps only the first `ticks` steps.
 pub fn Route.cut_to(edit self, ticks: Tick) {
   claim @spots == (old @spots)[..min(ticks + 1, old @spots.size)]
