@@ -1,6 +1,7 @@
 // A whole game: five rounds, each with one seat fewer than the last.
 import ./cast { Character }
 import ./deal { Deal, deal }
+import ./retry { with_head_start }
 import ./route { Route }
 import ./rulebook { grips_as_in_round, is_well_laid }
 import ./score { Score, photo_finish_ticks }
@@ -22,6 +23,8 @@ pub type Game {
   pub readonly tickets: Int = tickets_per_game,
   pub readonly stage: Stage = :open,
   pub readonly has_paid_teller: Bool = false,
+  // The round is being tried again, and `deal` has the rivals' later lines.
+  pub readonly has_head_start: Bool = false,
 }
   // Each win puts exactly one rival out.
   claim @rivals.size + @wins.size == rounds
@@ -39,6 +42,7 @@ pub type Game {
 pub fn Game.new(seed: Int) -> Game {
   claim result.stage == :open and result.wins.is_empty() and result.tickets == tickets_per_game
   claim grips_as_in_round(1, result.deal.round.carousel)
+  claim not result.has_head_start
 
   Game { seed, deal: deal(seed, 0, Character.all), rivals: Character.all }
 }
@@ -63,7 +67,7 @@ pub fn Game.ask_teller(edit self) {
 pub fn Game.settle(edit self, route: Route) {
   // A round is only counted once.
   claim if old @stage != :open { identical(self, old self) }
-  claim @deal == old @deal
+  claim @deal == old @deal and @has_head_start == old @has_head_start
   claim if old @stage == :open and Story.of(@deal.round, route) returns told {
     match told.player.seat {
       none => @stage == :lost
@@ -107,7 +111,7 @@ pub fn Game.settle(edit self, route: Route) {
   @stage = :won
 }
 
-// Deals the next round after a win, or opens the same one again after a loss.
+// Deals the next round after a win, or opens the same one again after a loss, with a head start.
 pub fn Game.go_on(edit self) {
   spec has_ended = old @tickets == 0 or old @wins.size == rounds
   claim if has_ended { identical(self, old self) } else { @stage == :open }
@@ -116,14 +120,25 @@ pub fn Game.go_on(edit self) {
     @deal.round.rivals.size == old @deal.round.rivals.size - 1
       and grips_as_in_round(@wins.size + 1, @deal.round.carousel)
       and not @has_paid_teller
+      and not @has_head_start
   } else {
-    @deal == old @deal and @has_paid_teller == old @has_paid_teller
+    @has_paid_teller == old @has_paid_teller
+  }
+
+  // A loss earns a head start, but only one in a round.
+  claim if old @stage == :lost and not has_ended { @has_head_start }
+  claim if old @stage == :open or (old @stage == :lost and old @has_head_start) {
+    @deal == old @deal and @has_head_start == old @has_head_start
   }
 
   if @is_over() { return }
   if @stage == :won {
     @deal = deal(@seed, @wins.size, @rivals)
     @has_paid_teller = false
+    @has_head_start = false
+  } else if @stage == :lost and not @has_head_start {
+    @deal.round = with_head_start(@deal.round)
+    @has_head_start = true
   }
 
   @stage = :open

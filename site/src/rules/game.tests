@@ -35,16 +35,28 @@ test "there's one seat fewer each round, until the player has beaten everyone" {
   expect game.is_over() and game.points() == 2000 and game.tickets == 3
 }
 
-test "a loss costs a ticket and repeats the round, and the third ends the game" {
+test "a loss costs a ticket and repeats the round with one head start, and the third ends the game" {
   var game = Game(7)
+  retry = Deal { ..game.deal, round: with_head_start(game.deal.round) }
   for tickets in [2, 1, 0] {
     expect not game.is_over()
     stand_still(edit game)
     game.go_on()
-    expect game.tickets == tickets and game.deal == Game(7).deal
+    expect game.tickets == tickets and game.deal == retry
   }
 
   expect game.is_over() and game.points() == 0
+}
+
+test "going on from an open round, or from a first try that took the last ticket, changes nothing" {
+  var game = Game(7)
+  game.go_on()
+  expect game == Game(7)
+
+  game.tickets = 1
+  stand_still(edit game)
+  game.go_on()
+  expect game.deal == Game(7).deal and not game.has_head_start
 }
 
 test "a photo finish is a lead of up to a fifth of a second" {

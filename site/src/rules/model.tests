@@ -4,6 +4,7 @@ import ./carousel { Fixture, Ring }
 import ./cast { Character }
 import ./commentary
 import ./deal { Level, deal }
+import ./retry { with_head_start }
 import ./round { Round }
 import ./route { Route }
 import ./samples { Move, drawn }
@@ -83,8 +84,10 @@ fn meets_an_animal(round: Round, level: Level, route: Route) -> Bool {
   false
 }
 
-fn expect_agreement(seed: Int, level: Level, moves: [Move]) {
-  round = deal(seed, level, Character.all[level..]).round
+// On a retry the rivals are due later, and nothing else that the model goes by has changed.
+fn expect_agreement(seed: Int, level: Level, is_retry: Bool, moves: [Move]) {
+  first = deal(seed, level, Character.all[level..]).round
+  round = if is_retry { with_head_start(first) } else { first }
   route = drawn(round, moves)
   story = Story.of(round, route)
   (words, hint) = commentary.ending(round, story).cut_text(" Without the poles, you'd reach the ")
@@ -111,15 +114,20 @@ fn expect_agreement(seed: Int, level: Level, moves: [Move]) {
 
 test "any line goes and is told as the model says" (seed: u32, level: Level, moves: List<Move>) {
   set_time_limit(120s)
-  expect_agreement(seed, level, moves)
+  for is_retry in [false, true] { expect_agreement(seed, level, is_retry, moves) }
 }
 
 // Generated lines often outlast the music, so these are short.
 test "a dash to any lane, with or without a wait on the way, goes and is told as the model says" {
   set_time_limit(120s)
   (seed, level, ring) = (each(1..=4), each(0..=4), Ring.all[each(0..3)])
+  is_retry = each(false, true)
   for angle in [0, 4000, 32_000] {
-    expect_agreement(seed, level, [:head_for(ring, angle)])
-    expect_agreement(seed, level, [:head_for(:outer, 0), :wait(18), :head_for(ring, angle)])
+    expect_agreement(seed, level, is_retry, [:head_for(ring, angle)])
+    expect_agreement(seed, level, is_retry, [
+      :head_for(:outer, 0),
+      :wait(18),
+      :head_for(ring, angle),
+    ])
   }
 }
