@@ -125,7 +125,7 @@ test "a miss isn't explained until the music has played, or the fortune teller i
   expect tab.is_visible("The music is playing…") and not tab.screen().contains("You miss")
   wait(3s)
   expect tab.screen().contains("You miss")
-  expect text_of(tab, "#ending") == "You miss the Zebra by 2.33 m. That costs a ticket."
+  expect text_of(tab, "#ending") == "You miss the Zebra by 2.33 m."
 
   tab.click("Try again")
   expect not tab.screen().contains("You miss")

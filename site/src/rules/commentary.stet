@@ -1,8 +1,11 @@
-// Says in words which rings grip, and how the player's dash ends.
-import ./carousel { Carousel, Tick }
+// Says in words which rings grip, how the player's dash ends, and what a loss leads to.
+import ./carousel { Carousel, Tick, ticks_per_second }
+import ./retry { head_start_ticks }
 import ./round { Round }
 import ./story { Story, in_seconds }
 import ./walker { Seat }
+
+pub const head_start = "{(F64(head_start_ticks) / F64(ticks_per_second)).to_fixed(1)}s head start"
 
 pub fn grip(carousel: Carousel) -> Text {
   names = carousel.gripping.map(ring => ring.name)
@@ -44,4 +47,9 @@ pub fn tally(story: Story, until: Tick) -> Text {
   brass = story.grabs.count(grab => grab is some(tick) and tick <= until)
   poles = story.player.bumps.count(tick => tick <= until).with_noun("pole", "poles")
   "You grab {brass} of {story.grabs.size} brass rings and hit {poles}."
+}
+
+pub fn lost_ticket(tickets_left: Int) -> Text {
+  if tickets_left == 0 { return "You lose a ticket." }
+  "You lose a ticket. Next try, you get a {head_start}."
 }

@@ -67,6 +67,7 @@ pub view Booth() {
 }
 
 view Advice() {
+  if progress.current.has_head_start { <p>"You have a {commentary.head_start}."</p> }
   if sketch.is_blank {
     <p>
       "Every empty animal has a rival running for it. Drag a line from "
@@ -123,8 +124,9 @@ view Verdict() {
     <p id="ending">"{ending} {win.left_standing.title} is out."</p>
     <Receipt score={win.score}/>
   } else {
-    <p id="ending">"{ending} That costs a ticket."</p>
+    <p id="ending">{ending}</p>
     <p id="tally">{commentary.tally(session.story, progress.round.music)}</p>
+    <p id="ticket">{commentary.lost_ticket(progress.current.tickets)}</p>
   }
 }
 

@@ -1,6 +1,7 @@
 // How to play.
 import widgets/dialog
 import widgets/shortcuts
+import ../rules/commentary
 import ../rules/score
 import ../rules/story { in_seconds }
 import ../rules/walker { daze_ticks }
@@ -63,6 +64,11 @@ view Steps() {
       <b>"Start the music. "</b>
       "A rival who's standing when it stops is out, and one seat goes too. If it's you, it costs a "
       "ticket. There's always a way to get a seat and all three brass rings."
+    </li>
+    <li>
+      <b>"Try again. "</b>
+      "On a second or third try at a round, you get a {commentary.head_start}: the rivals stand "
+      "still while you set off. A rival's line may bend, so that they still get to their animal."
     </li>
   </ol>
 }
