@@ -1,7 +1,7 @@
 // Makes up routes that look as if a person had drawn them.
 import random { Rng }
 import ./carousel { Tick, longest_tune }
-import ./route { Route, innermost, outermost, stride }
+import ./route { Route, innermost, is_walkable, outermost, stride }
 import ./rulebook { has_no_wait }
 import ./spot { Point, Spot, full_turn }
 
@@ -11,6 +11,7 @@ const tries = 60
 // Looks for a curve between two spots that takes from `least` to `most` ticks to walk.
 pub fn find(edit rng: Rng, from: Spot, to: Spot, least: Int, most: Int) -> Route? {
   claim if result is some(route) { has_no_wait(route) }
+  claim if result is some(route) and is_walkable(from) { route.spots[0] == from }
 
   for _ in 0..tries {
     corners = random_curve(edit rng, from, to) else continue
@@ -28,6 +29,10 @@ pub fn find(edit rng: Rng, from: Spot, to: Spot, least: Int, most: Int) -> Route
 // Pulls a line's end to `to`, and its middle aside at random, by less than `sway` in x and y.
 // The new line has just `steps` steps, so it may stop short. It's none if it gets there sooner.
 pub fn bend(edit rng: Rng, line: Route, to: Spot, sway: Int, steps: Tick) -> Route? {
+  claim if result is some(route) {
+    has_no_wait(route) and route.spots[0] == line.spots[0] and route.ticks() == steps
+  }
+
   shift = to.point() - line.tip().point()
   xs = [0, rng.between(-sway, sway), rng.between(-sway, sway), 0]
   ys = [0, rng.between(-sway, sway), rng.between(-sway, sway), 0]

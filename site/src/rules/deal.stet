@@ -6,9 +6,10 @@ import ./cast { Character }
 import ./curve
 import ./ride { Ride }
 import ./round { Rival, Round, animal_reach, pole_reach }
-import ./route { Route }
+import ./route { Route, is_walkable }
 import ./rulebook {
-  grips_as_in_round, has_clear_run, has_no_wait, is_well_laid, turns_at_different_rates,
+  grips_as_in_round, has_clear_run, has_no_wait, is_dealt_line, is_well_laid,
+  turns_at_different_rates,
 }
 import ./spot { Spot, full_turn }
 
@@ -38,7 +39,7 @@ pub fn deal(seed: Int, level: Level, characters: [Character]) -> Deal {
   claim grips_as_in_round(level + 1, result.round.carousel)
 
   // No dealt line has a wait, so none can have the wrong arc.
-  claim every rival in result.round.rivals { has_no_wait(rival.route) }
+  claim every rival in result.round.rivals { is_dealt_line(rival.route) }
   claim has_no_wait(result.perfect_dash)
 
   var rng = random.stream(seed, level)
@@ -92,7 +93,7 @@ fn propose(edit rng: Rng, level: Level, characters: [Character]) -> Deal? {
       and turns_at_different_rates(found.round.carousel)
       and grips_as_in_round(level + 1, found.round.carousel)
       and has_no_wait(found.perfect_dash)
-      and every rival in found.round.rivals { has_no_wait(rival.route) }
+      and every rival in found.round.rivals { is_dealt_line(rival.route) }
   }
 
   var round = Round { carousel: random_carousel(edit rng, level), music: 0, start: player_start }
@@ -151,6 +152,7 @@ fn find_rival(
   level: Level,
 ) -> Rival? {
   claim if result is some(rival) { rival.character == character and has_no_wait(rival.route) }
+  claim if result is some(rival) and is_walkable(start) { rival.route.spots[0] == start }
 
   pace = character.pace - 3 * level
   for _ in 0..10 {

@@ -3,7 +3,9 @@ import ./cast { Character }
 import ./deal { Deal, deal }
 import ./retry { with_head_start }
 import ./route { Route }
-import ./rulebook { grips_as_in_round, is_well_laid }
+import ./rulebook {
+  gives_head_start, grips_as_in_round, is_dealt_line, is_drawn_for, is_retry_of, is_well_laid,
+}
 import ./score { Score, photo_finish_ticks }
 import ./story { Story }
 
@@ -38,11 +40,17 @@ pub type Game {
   claim @rivals.all_distinct(rival => rival)
   claim every win in @wins { not @rivals.has(win.left_standing) }
   claim is_well_laid(@deal.round)
+  // On a retry every rival waits, and on a first try none does.
+  claim every rival in @deal.round.rivals {
+    is_drawn_for(rival.route, @deal.round.carousel)
+      and if @has_head_start { gives_head_start(rival.route) } else { is_dealt_line(rival.route) }
+  }
 
 pub fn Game.new(seed: Int) -> Game {
   claim result.stage == :open and result.wins.is_empty() and result.tickets == tickets_per_game
   claim grips_as_in_round(1, result.deal.round.carousel)
   claim not result.has_head_start
+  claim if deal(seed, 0, Character.all) returns dealt { result.deal == dealt }
 
   Game { seed, deal: deal(seed, 0, Character.all), rivals: Character.all }
 }
@@ -125,8 +133,18 @@ pub fn Game.go_on(edit self) {
     @has_paid_teller == old @has_paid_teller
   }
 
+  // A first try is the round just as it's dealt, however the earlier ones went.
+  claim if old @stage == :won and not has_ended and deal(@seed, @wins.size, @rivals) returns dealt {
+    @deal == dealt
+  }
+
   // A loss earns a head start, but only one in a round.
-  claim if old @stage == :lost and not has_ended { @has_head_start }
+  claim if old @stage == :lost and not old @has_head_start and not has_ended {
+    @has_head_start
+      and is_retry_of(old @deal.round, @deal.round)
+      and @deal.perfect_dash == old @deal.perfect_dash
+  }
+
   claim if old @stage == :open or (old @stage == :lost and old @has_head_start) {
     @deal == old @deal and @has_head_start == old @has_head_start
   }

@@ -4,9 +4,9 @@ import ./crowd { Crowd }
 import ./round { Round, animal_reach }
 import ./route { Route }
 import ./rulebook {
-  as_drawn, gap_to, has_clear_run, has_only_waits_after, has_rider, is_arriving, is_chance,
-  is_drawn_for, is_fair_to, is_on, line_of, is_played, is_riding, is_walked, is_well_laid,
-  touches_pole, whereabouts,
+  as_drawn, gap_to, gives_head_start, has_clear_run, has_only_waits_after, has_rider, is_arriving,
+  is_chance, is_drawn_for, is_fair_to, is_on, line_of, is_played, is_riding, is_walked,
+  is_well_laid, touches_pole, whereabouts,
 }
 import ./walker { Walker, daze_ticks }
 
@@ -205,6 +205,22 @@ pub proof fn no_empty_animal_passes_by(
   }
 
   tip_is_known(crowds, route, round, tick)
+}
+
+// On a retry, no rival leaves their start in the first 0.2s, whatever the player does.
+pub proof fn rivals_stand_at_first(
+  crowds: [Crowd],
+  route: Route,
+  round: Round,
+  rival: Int,
+  tick: Tick,
+) {
+  require is_played(crowds, route, round), is_well_laid(round), 0 <= rival < round.rivals.size
+  require gives_head_start(round.rivals[rival].route), tick <= 6
+
+  claim crowds[tick].walkers[rival + 1].spot == round.rivals[rival].route.spots[0]
+
+  if tick > 0 { keeps_time(crowds, route, round, rival, tick - 1) }
 }
 
 // A player who ends with no seat never had an empty animal in reach once they'd stopped.

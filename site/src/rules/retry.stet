@@ -5,6 +5,9 @@ import ./curve
 import ./deal { is_run_clear }
 import ./round { Round }
 import ./route { Route }
+import ./rulebook {
+  has_clear_run, is_dealt_line, is_late_line, is_retry_of, is_same_fairground, is_well_laid,
+}
 
 pub const head_start_ticks = 6
 
@@ -18,8 +21,20 @@ const most_sway = 10_000
 
 // The same round always gives the same retry.
 pub fn with_head_start(first: Round) -> Round {
-  var round = first
+  spec is_dealt = is_well_laid(first) and every rival in first.rivals { is_dealt_line(rival.route) }
+  claim is_well_laid(result)
+  claim if is_dealt { is_retry_of(first, result) }
+
+  var round = copy first
   for i, rival in first.rivals {
+    invariant is_same_fairground(first, round)
+    invariant every done in 0..i { has_clear_run(done, round) }
+    invariant if is_dealt {
+      every done in 0..i {
+        is_late_line(first.rivals[done].route, round.rivals[done].route, first.carousel)
+      }
+    }
+
     round.rivals[i].route = rival.route.delayed(head_start_ticks)
     if not is_run_clear(round, i) { reroute(edit round, i, rival.route) }
   }
@@ -31,6 +46,12 @@ pub fn with_head_start(first: Round) -> Round {
 // animal may be left empty, so this bends the line until it does. If the animal can't be caught on
 // time the rival meets it later, and the music plays on until then.
 fn reroute(edit round: Round, rival: Size, line: Route) {
+  claim is_same_fairground(old round, round) and has_clear_run(rival, round)
+  claim every i, other in round.rivals { i == rival or other.route == (old round).rivals[i].route }
+  claim if is_dealt_line(line) and line.ticks() > 0 {
+    is_late_line(line, round.rivals[rival].route, round.carousel)
+  }
+
   on_time = line.ticks() + head_start_ticks
   var rng = random.new(rival)
   for due in on_time..=longest_tune {

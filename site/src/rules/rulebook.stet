@@ -286,3 +286,40 @@ pub spec fn has_clear_run(rival: Int, round: Round) -> Bool {
 pub spec fn is_well_laid(round: Round) -> Bool {
   every rival in 0..round.rivals.size { has_clear_run(rival, round) }
 }
+
+// A rival's line as it's dealt. It starts on the boardwalk, where nothing grips, and has no wait.
+pub spec fn is_dealt_line(line: Route) -> Bool { line.spots[0].radius > 8400 and has_no_wait(line) }
+
+// A line stays at its start for 0.2s, which is six ticks, and takes a stride at the seventh.
+pub spec fn gives_head_start(line: Route) -> Bool {
+  line.spots.size > 7
+    and not line.waits[7]
+    and every step in 0..=6 { line.spots[step] == line.spots[0] }
+}
+
+// A rival's line on a retry starts where their first did, and has them due at least 0.2s later.
+pub spec fn is_late_line(first: Route, line: Route, carousel: Carousel) -> Bool {
+  line.spots[0] == first.spots[0]
+    and line.spots.size >= first.spots.size + 6
+    and gives_head_start(line)
+    and is_drawn_for(line, carousel)
+}
+
+// Nothing differs but the rivals' lines, and the music, which is no shorter.
+pub spec fn is_same_fairground(first: Round, round: Round) -> Bool {
+  round.carousel == first.carousel
+    and round.start == first.start
+    and round.poles == first.poles
+    and round.brass == first.brass
+    and round.music >= first.music
+    and round.rivals.size == first.rivals.size
+    and every i, rival in round.rivals {
+      rival.character == first.rivals[i].character and rival.mount == first.rivals[i].mount
+    }
+}
+
+pub spec fn is_retry_of(first: Round, round: Round) -> Bool {
+  is_same_fairground(first, round) and every i, rival in round.rivals {
+    is_late_line(first.rivals[i].route, rival.route, round.carousel)
+  }
+}
