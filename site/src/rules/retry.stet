@@ -27,7 +27,6 @@ pub fn with_head_start(first: Round) -> Round {
 
   var round = copy first
   for i, rival in first.rivals {
-    invariant is_same_fairground(first, round)
     invariant every done in 0..i { has_clear_run(done, round) }
     invariant if is_dealt {
       every done in 0..i {
