@@ -15,8 +15,8 @@ It's written in Stet, whose pages are experimental. It has only been tried in Ch
 to 32% of retries, by the round, a rival who walked the same line 0.2s late would be floored, or
 find their animal gone by. It would stay empty, and two people could be left standing. So that
 rival's line is bent, and they're still due exactly 0.2s later. Felix's is, in rounds 4 and 5 of
-carousel 7. In about one retry in 800 no such line is found, as when the animal is running away.
-That rival is due later still, by up to a second or two, and the music plays on if it has to.
+carousel 7. In about one retry in 900 no such line is found, as when the animal is running away.
+That rival is due later still, by up to 1.5s in those tried, and the music plays on if it has to.
 
 ## How to play
 
@@ -60,8 +60,8 @@ After "Try again", every rival stands at their start for the first 0.2s of the m
 - The rings, animals, poles and brass rings are as they were, and your line is kept.
 - A rival walks the same line as before, unless that would now meet a pole or miss their animal.
   Then it's bent so that it doesn't, and takes just as many steps.
-- If no such line is found, it takes more. Should the rival then be due after the music would stop,
-  it plays on to the next whole second. Otherwise the music is as it was.
+- If no such line is found, the rival stands or walks for longer. Should they then be due after the
+  music would stop, it plays on to the next whole second. Otherwise the music is as it was.
 - From the press of "Try again", all that's shown, said and scored goes by the new times. "Watch a
   perfect dash" shows the round as you last played it.
 

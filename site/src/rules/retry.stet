@@ -13,7 +13,7 @@ pub const head_start_ticks = 6
 
 // A line that's on time is looked for much harder than one that's later still.
 const tries_on_time = 2000
-const tries_when_later = 50
+const tries_when_later = 100
 
 // The gentlest bends are tried first.
 const least_sway = 1500
@@ -59,8 +59,12 @@ fn reroute(edit round: Round, rival: Size, line: Route) {
     tries = if due == on_time { tries_on_time } else { tries_when_later }
     for tried in 0..tries {
       sway = least_sway + (most_sway - least_sway) * tried / tries
-      bent = curve.bend(edit rng, line, animal, sway, due - head_start_ticks) else continue
-      round.rivals[rival].route = bent.delayed(head_start_ticks)
+
+      // No bend dodges a pole that comes just as they set off, so any spare time may go on
+      // standing.
+      standing = head_start_ticks + rng.between(0, due - on_time)
+      bent = curve.bend(edit rng, line, animal, sway, due - standing) else continue
+      round.rivals[rival].route = bent.delayed(standing)
       if is_run_clear(round, rival) { return }
     }
   }

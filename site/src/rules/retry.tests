@@ -43,10 +43,17 @@ test "a rival whose animal would have gone by follows it" {
 }
 
 test "a rival who can't be on time is later still, and the music only plays on if it has to" {
-  (seed, delay, music) = each((278, 15, 150), (432, 32, 180))
+  (seed, delay, standing, music) = each((278, 17, 13, 150), (465, 23, 6, 180))
   first = deal(seed, 4, [:otto]).round
   expect first.music == 150
-  expect delays(first) == [delay] and with_head_start(first).music == music
+  round = with_head_start(first)
+  expect delays(first) == [delay] and round.music == music
+  expect round.rivals[0].route.waits.count(is_wait => is_wait) == standing
+}
+
+// An earlier search found no line at all for Felix here.
+test "a rival who'd meet a pole as they step onto the carousel still gets their seat" {
+  expect delays(deal(2375, 3, [:mabel, :felix]).round) == [6, 6]
 }
 
 test "on the first twenty carousels every rival is just 0.2s late, to the same music" {

@@ -290,18 +290,18 @@ pub spec fn is_well_laid(round: Round) -> Bool {
 // A rival's line as it's dealt. It starts on the boardwalk, where nothing grips, and has no wait.
 pub spec fn is_dealt_line(line: Route) -> Bool { line.spots[0].radius > 8400 and has_no_wait(line) }
 
-// A line stays at its start for 0.2s, which is six ticks, and takes a stride at the seventh.
+// A line stays at its start for 0.2s, which is six ticks.
 pub spec fn gives_head_start(line: Route) -> Bool {
-  line.spots.size > 7
-    and not line.waits[7]
-    and every step in 0..=6 { line.spots[step] == line.spots[0] }
+  line.spots.size > 7 and every step in 0..=6 { line.spots[step] == line.spots[0] }
 }
 
 // A rival's line on a retry starts where their first did, and has them due at least 0.2s later.
+// If it's no later than that, they set off at the seventh tick.
 pub spec fn is_late_line(first: Route, line: Route, carousel: Carousel) -> Bool {
   line.spots[0] == first.spots[0]
     and line.spots.size >= first.spots.size + 6
     and gives_head_start(line)
+    and (line.spots.size > first.spots.size + 6 or not line.waits[7])
     and is_drawn_for(line, carousel)
 }
 
