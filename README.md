@@ -102,10 +102,11 @@ constants, such as each reach. Those are only tested. No proof says that the cod
   at the end of their line or as the music stops. Nobody who's left standing there loses it to a
   later arrival, and the player doesn't lose it to a tie. No empty animal passes a player who's on
   their feet and has nowhere left to walk.
-- Proved, for any round that's dealt and any line: when the music stops, every animal has exactly
-  one rider, and exactly one walker has no seat.
-- Checked on every deal: each rival's line misses the poles and ends in time, beside their own
-  animal and no other. The last proof rests on that, and a round that fails is dealt again.
+- Proved, for any round that's dealt, any retry of it and any line: when the music stops, every
+  animal has exactly one rider, and exactly one walker has no seat.
+- Checked on every deal and every retry: each rival's line misses the poles and ends in time, beside
+  their own animal and no other. The last proof rests on that. A deal that fails is dealt again, and
+  on a retry the line is bent.
 
 **Whoever stands on a gripping ring keeps to the same spot of it, and nobody else is carried.**
 
@@ -114,8 +115,9 @@ constants, such as each reach. Those are only tested. No proof says that the cod
   move from above. A stride goes from and to just where it was drawn. Each round grips as listed
   above.
 - That holds of a line that starts at "You" and whose waits were drawn for that round. It's proved
-  that Wait draws the right arc for the carousel that it's given, and that no dealt line has a wait.
-  That the page gives it the right carousel is only tested, after every event in the page tests.
+  that Wait draws the right arc for the carousel that it's given, and that every rival's line is
+  right for its round. That the page gives Wait the right carousel is only tested, after every event
+  in the page tests.
 - Only tested: the teeth, the arrowheads, the dashes and the sentence that names the rings.
 
 **What's said of a miss is true of that line in that round.**
@@ -126,6 +128,18 @@ constants, such as each reach. Those are only tested. No proof says that the cod
   round is run with none. A winner's story has neither.
 - Only tested, by examples and against a plain model: the words, the rounding, and the arrival at an
   animal that's taken. That nothing is said too soon is tested on the page.
+
+**A first try is the round as it's dealt, and on a retry no rival leaves their start for 0.2s.**
+
+- Proved: a new game and each next round are just what's dealt, with no head start. A loss that
+  leaves a ticket brings one, and a second loss in the round changes nothing more. On a retry,
+  whatever you draw, every rival is at their start for the first 0.2s, and is due at least 0.2s
+  later. The rings, animals, poles and brass rings are the same, and the music is no shorter.
+- Only tested: that a rival keeps their line if it's clear, and is nearly always due just 0.2s
+  later, to the same music. So are the words and the pictures, that the perfect dash is still
+  perfect, and that a line which wins a first try wins a retry.
+- That a bent line is always found is only tested. It was once tried for the first 10,000 carousels,
+  with every set of rivals who could be left. If none were found, "Try again" would report an error.
 
 **A carousel's number deals the same rounds as before the rings gripped.** That's only tested, by a
 checksum of twenty carousels. It was compared once for 3,000. Who goes out can differ, since a
@@ -146,7 +160,8 @@ robbed rival may now be carried, and then so do the later rounds.
 
 - Proved: the first round has five animals, and each later one has one fewer, which are those of the
   rivals who are left. A win puts out just the rival with no seat, who never comes back, and takes
-  no ticket. A loss takes one ticket and keeps the same round. A round is counted once.
+  no ticket. A loss takes one ticket and keeps the round, but for the head start. A round is counted
+  once.
 - Only tested, after every event in the page tests: the page settles a round as it showed it, and
   its line starts at "You" and ends with the music or before.
 
