@@ -16,7 +16,7 @@ to 32% of retries, by the round, a rival who walked the same line 0.2s late woul
 find their animal gone by. It would stay empty, and two people could be left standing. So that
 rival's line is bent, and they're still due exactly 0.2s later. Felix's is, in rounds 4 and 5 of
 carousel 7. In about one retry in 900 no such line is found, as when the animal is running away.
-That rival is due later still, by up to 1.5s in those tried, and the music plays on if it has to.
+That rival is then due up to 2.1s later than on a first try, and the music plays on if it has to.
 
 ## How to play
 
@@ -80,16 +80,20 @@ It's said after the music, or by the fortune teller, and never sooner.
 ## The rules, and how they're kept
 
 The claims about a round are worded in rules/rulebook.stet, apart from the code that runs one, and
-rules/outcomes.stet proves what follows from them. Every proof takes as given the trigonometry that
-measures a distance or turns a place into x and y, which speed is which ring's, and the sizes of the
-constants, such as each reach. Those are only tested. No proof says that the code never panics.
+rules/outcomes.stet proves what follows from them. All the proofs share these gaps:
+
+- They work out where everyone is and who wins, and stop there. The painting, the size of each
+  picture, the words, and what a press or a key does are only tested.
+- They trust the trigonometry, which speed is which ring's, and the constants, such as each reach.
+  Those are only tested too.
+- None says that the code never panics.
 
 **Both views show the same position at the same tick.**
 
 - Proved: the place where a ring's view puts you is the place on that ring that's under you from
   above. No view changes the distance between two things, and a ring's poles and animals stand still
-  in its own view. On a tick, the camera puts each walker, step, pole, brass ring and animal at just
-  that place. Between two ticks it blends the two places in a straight line.
+  in its own view. The camera, which says where to paint each thing, gives just those places on a
+  tick. Between two ticks it blends them in a straight line.
 - Only tested: that the blends agree. A straight line cuts the corner of a turn, so between ticks
   the pictures can differ a little: by under 6 mm, a fifth of a pixel, for a walker at the fence.
   That both canvases get the same clock, and that things are painted where the camera says, is
@@ -99,9 +103,9 @@ constants, such as each reach. Those are only tested. No proof says that the cod
 
 - Proved, for any round and any line: no animal ever has two riders, and a rider is never unseated.
   A seat only goes to someone who has the animal in reach where it is at that tick, while they stand
-  at the end of their line or as the music stops. Nobody who's left standing there loses it to a
-  later arrival, and the player doesn't lose it to a tie. No empty animal passes a player who's on
-  their feet and has nowhere left to walk.
+  at the end of their line or as the music stops. Nobody loses an animal to a later arrival, and the
+  player doesn't lose one to a tie. A player who's on their feet, with nowhere left to walk, gets a
+  seat as soon as an empty animal is in reach.
 - Proved, for any round that's dealt, any retry of it and any line: when the music stops, every
   animal has exactly one rider, and exactly one walker has no seat.
 - Checked on every deal and every retry: each rival's line misses the poles and ends in time, beside
@@ -131,15 +135,16 @@ constants, such as each reach. Those are only tested. No proof says that the cod
 
 **A first try is the round as it's dealt, and on a retry no rival leaves their start for 0.2s.**
 
-- Proved: a new game and each next round are just what's dealt, with no head start. A loss that
-  leaves a ticket brings one, and a second loss in the round changes nothing more. On a retry,
-  whatever you draw, every rival is at their start for the first 0.2s, and is due at least 0.2s
-  later. The rings, animals, poles and brass rings are the same, and the music is no shorter.
-- Only tested: that a rival keeps their line if it's clear, and is nearly always due just 0.2s
-  later, to the same music. So are the words and the pictures, that the perfect dash is still
-  perfect, and that a line which wins a first try wins a retry.
-- That a bent line is always found is only tested. It was once tried for the first 10,000 carousels,
-  with every set of rivals who could be left. If none were found, "Try again" would report an error.
+- Proved: a first try has no head start, a second try has one, and a third is the same race as the
+  second. On a retry, whatever you draw, every rival is at their start for the first 0.2s, and is
+  due at least 0.2s later. The rings, animals, poles and brass rings are the same, and the music is
+  no shorter.
+- No proof limits how much later a rival is, or how much longer the music plays. Tests find that
+  it's nearly always just 0.2s, to the same music. The latest rival found is 2.1s late.
+- Only tested: that a rival keeps their line if it's clear, that the perfect dash is still perfect,
+  and that a line which wins a first try wins a retry.
+- That a bent line is always found is only tested. It has been tried once for every carousel, with
+  every set of rivals who could be left. If none were found, "Try again" would report an error.
 
 **A carousel's number deals the same rounds as before the rings gripped.** That's only tested, by a
 checksum of twenty carousels. It was compared once for 3,000. Who goes out can differ, since a
@@ -162,20 +167,21 @@ robbed rival may now be carried, and then so do the later rounds.
   rivals who are left. A win puts out just the rival with no seat, who never comes back, and takes
   no ticket. A loss takes one ticket and keeps the round, but for the head start. A round is counted
   once.
-- Only tested, after every event in the page tests: the page settles a round as it showed it, and
-  its line starts at "You" and ends with the music or before.
+- Only tested, after every event in the page tests: the page counts a round as won just when it
+  showed you getting a seat, and your line starts at "You" and doesn't outlast the music.
 
 These are proved too:
 
 - In every round that's dealt, all three rings turn, and no two at the same rate.
-- The story of a round, which the pictures and the score come from, has the places, bumps, seats and
-  brass rings of the round that was run. Before it's run, the player is shown on the line as it's
-  drawn, and carried on from its end. The words, the list of seats and how much of a line is painted
-  are only tested.
-- No line goes through the organ, leaves the boardwalk or has an overlong stride. Each stride is
-  checked as it's added, and an arc isn't one. Drawing on never changes the line so far. That a line
-  does reach where you point, and that the Wait button adds 0.2s, are only tested.
-- A win's receipt always adds up to more than nothing. The amounts are only tested.
+- The record of a round, which the pictures and the score come from, has everyone's true places,
+  bumps and seats, and the brass rings that were grabbed. While you plan without the fortune teller,
+  it has you on your line just as it's drawn, and carried on from its end.
+- No line goes through the organ or past the fence, or has an overlong stride. Each stride is
+  checked as it's added, and an arc isn't one. Adding steps never changes the earlier ones. Only
+  tested: whether a press or a drag adds steps or rubs them out, that a line reaches where you
+  point, and that the Wait button adds 0.2s.
+- A win is always worth some points. The rest of scoring is only tested: what the receipt counts,
+  the amounts, the photo finish, the fortune teller's half and the best score.
 
 Every round has a perfect dash, which gets a seat and all three brass rings and hits no pole. That's
 checked on every deal, by running it, and you can watch it once the round is over. That dealing
@@ -187,8 +193,8 @@ nobody has listened to them.
 - You walk your line as it's seen from above. The rings slide under you while you walk.
 - You arrive at an animal when it's in reach while you stand at the end of your line, and then you
   ride it until the music stops. That includes any wait that the line ends with. Walking past one
-  doesn't count. Being beside one as the music stops would be enough, but no round that's dealt has
-  an empty one left by then.
+  doesn't count. Being beside one as the music stops is enough, but an animal is only still empty
+  then on a rare retry, when its rival is due at that very tick.
 - A pole floors you for 0.7 seconds. None hits you while you're down, or in the saddle. Walkers pass
   through each other, and through the faint horses that already have riders.
 - A rival whose animal you take stands at the end of their line, and may take another's if it comes
