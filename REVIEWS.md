@@ -37,3 +37,36 @@
 - 300,000 random lines all reached where they were pointed.
 - Grazes between two ticks, for straight lines in round 5 of 600 carousels. The deepest that wasn't
   a hit was 31 mm, which is about a pixel, and within what README.md says.
+
+## 2027-01-08, of e77ed3b
+
+No new bug. The one above is still there, at 324 by 700 with a phone's scrollbars. All of this is
+from the release build in Chromium, with phones and touches emulated, unless it says otherwise.
+
+### For the owner to decide
+
+- **A challenge only shares its first round for certain.** "Copy a challenge" says "The link leads
+  to this very carousel", and only README.md adds that the same rivals have to go out. On carousel
+  7, click the middle lane at 70°, and Otto goes out. Click the inner lane at 90° instead, and Felix
+  does. Round 2 then has other poles and brass rings, and every ring turns the opposite way.
+- **A small phone on its side is hard to play on.** At 667 by 331 the picture is 643 pixels tall,
+  in the 276 above the button, and "You" starts out of sight. A swipe on the picture, or in the
+  margin beside it, draws and doesn't scroll. One such swipe drew a line of 6.57s.
+- **"Watch a perfect dash" replaces your own result for good.** Win carousel 7 by the middle lane at
+  70°, and watch it. Your run and its receipt can't be had back. "Your line takes 1.60s" stays above
+  a dash of 4.70s, and the picture marks Mabel "Out!", though it's Otto who is.
+- **"Start the music" drops the keyboard's focus.** Start it by Enter. When it's over, Enter doesn't
+  press "Try again", and one Tab or Shift+Tab goes past that button. G still works.
+
+### What else was tried, and held
+
+- The proved rules, on the page. A model written apart from the code read what both canvases painted
+  at every tick of 146 runs, in 35 random games by mouse and by touch, 47 of the runs being retries.
+  It agreed on both views, poles, gripping, seats, the head start, the words, points and tickets.
+  It skipped 37 more, where the fortune teller's picture hid the end of the line.
+- The 111 tests of the rules, painting and tune pass as JavaScript, which the gate doesn't try.
+  2,000 deals and their retries have the same checksum there as in a native build.
+- In all 421 frames of one run, the views agreed on each walker's distance from each pole to 4 mm.
+- A tab hidden during the music, which pauses it. Muting, and the best score, in two tabs. A refused
+  clipboard. Odd addresses. 389 undos in a row. Steering at the organ's wall. The help, W or the
+  right button in the middle of a drag, and G or W while the slider is held.
