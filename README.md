@@ -9,15 +9,6 @@ animal has a rival running for it. Draw a dash that gets you to one first.
 
 It's written in Stet, whose pages are experimental. It has only been tried in Chromium.
 
-## A question for the owner
-
-**May a rival's line bend on a retry?** The poles and animals don't wait for the head start. In 15%
-to 32% of retries, by the round, a rival who walked the same line 0.2s late would be floored, or
-find their animal gone by. It would stay empty, and two people could be left standing. So that
-rival's line is bent, and they're still due exactly 0.2s later. Felix's is, in rounds 4 and 5 of
-carousel 7. In about one retry in 900 no such line is found, as when the animal is running away.
-That rival is then due up to 2.1s later than on a first try, and the music plays on if it has to.
-
 ## How to play
 
 1. **Draw** a line from "You" over the still picture. Dashed circles show where the animals and the
@@ -59,9 +50,12 @@ After "Try again", every rival stands at their start for the first 0.2s of the m
 
 - The rings, animals, poles and brass rings are as they were, and your line is kept.
 - A rival walks the same line as before, unless that would now meet a pole or miss their animal.
-  Then it's bent so that it doesn't, and takes just as many steps.
-- If no such line is found, the rival stands or walks for longer. Should they then be due after the
-  music would stop, it plays on to the next whole second. Otherwise the music is as it was.
+  Then it's bent so that it doesn't, and takes just as many steps. That happens in 15% to 32% of
+  retries, by the round.
+- If no such line is found, as in about one retry in 900, the rival stands or walks for longer.
+  Should they then be due after the music would stop, it plays on to the next whole second.
+  Otherwise the music is as it was.
+- The page always says "0.2s head start", which is the least you get.
 - From the press of "Try again", all that's shown, said and scored goes by the new times. "Watch a
   perfect dash" shows the round as you last played it.
 
