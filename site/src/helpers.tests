@@ -1,6 +1,6 @@
 // Steps that the page tests share. The geometry is worked out afresh here, so that it checks the
 // page's own.
-import test_tabs { BrowserTab, css, open_tab, wait }
+import test_tabs { BrowserTab, css, open_blank_tab, open_tab, wait }
 import ./rules/cast { Character }
 import ./rules/deal { Deal, deal }
 import ./rules/game { Game }
@@ -13,6 +13,17 @@ pub const seed = 12
 pub fn open_fair(carousel: Int = seed) -> BrowserTab {
   tab = open_tab("/?carousel={carousel}")
   tab.set_frame_rate(4)
+  wait(500ms)
+  tab
+}
+
+// Opens carousel 7 in a window that has its size before the page loads.
+pub fn open_window(width: Int, height: Int, zoom: F64 = 1.0, has_touch: Bool = false) -> BrowserTab {
+  tab = open_blank_tab(browser: if has_touch { "phone" } else { "tab" })
+  if has_touch { tab.add_touch_screen() }
+  tab.resize(width, height, pixel_ratio: zoom)
+  tab.set_frame_rate(4)
+  tab.visit("/?carousel=7")
   wait(500ms)
   tab
 }
