@@ -1,5 +1,6 @@
 // The page in windows of many sizes. These all open carousel 7.
-import test_tabs { BrowserTab, css }
+import random
+import test_tabs { BrowserTab, css, wait }
 import ./helpers { color_at, draw, open_window, pixel, players_hat, text_of }
 import ./rules/samples { at }
 import ./rules/spot { Spot }
@@ -34,4 +35,34 @@ test "a picture that opens 300 pixels wide shows the whole carousel" {
   tab = open_window(width, height, zoom: zoom)
   expect_whole_carousels(tab)
   expect_press_lands(tab)
+}
+
+// The windows are those of a phone, a tablet, a laptop and a phone on its side. Each is opened at
+// the zooms that give a picture these widths, of which 300 is the one that a canvas is born with.
+test "however many of the screen's pixels a picture has, it's whole and takes a press" {
+  set_time_limit(4m)
+  (width, height) = each((390, 800), (800, 1000), (1366, 768), (844, 340))
+  sample = open_window(width, height)
+  for canvas in ["#above", "#riding"] {
+    across = sample.bounding_box(css(canvas)).width.round()
+    for pixels in [300.0, 301.0] {
+      tab = open_window(width, height, zoom: pixels / across)
+      expect_whole_carousels(tab)
+      expect_press_lands(tab)
+      tab.close()
+    }
+  }
+}
+
+test "the pictures stay whole as the window is resized and zoomed" {
+  set_time_limit(4m)
+  tab = open_window(1280, 800)
+  var rng = random.new(1)
+  for _ in 0..12 {
+    tab.resize(320 + rng.below(1600), 320 + rng.below(900), pixel_ratio: 1.0 + 2.0 * rng.float())
+    wait(500ms)
+    expect_whole_carousels(tab)
+    expect_press_lands(tab)
+    tab.click("Clear")
+  }
 }
