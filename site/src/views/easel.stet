@@ -19,7 +19,7 @@ pub view Easel(scene: Scene, viewpoint: Viewpoint, ...canvas) {
     restart on scene, viewpoint, @pixels
 
     element = @surface else return
-    if element.width != @pixels {
+    if element.width != @pixels or element.height != @pixels {
       element.width = @pixels
       element.height = @pixels
     }
