@@ -18,7 +18,12 @@ pub fn open_fair(carousel: Int = seed) -> BrowserTab {
 }
 
 // Opens carousel 7 in a window that has its size before the page loads.
-pub fn open_window(width: Int, height: Int, zoom: F64 = 1.0, has_touch: Bool = false) -> BrowserTab {
+pub fn open_window(
+  width: Int,
+  height: Int,
+  zoom: F64 = 1.0,
+  has_touch: Bool = false,
+) -> BrowserTab {
   tab = open_blank_tab(browser: if has_touch { "phone" } else { "tab" })
   if has_touch { tab.add_touch_screen() }
   tab.resize(width, height, pixel_ratio: zoom)

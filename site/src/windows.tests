@@ -1,7 +1,7 @@
 // The page in windows of many sizes. These all open carousel 7.
 import random
 import test_tabs { BrowserTab, css, wait }
-import ./helpers { color_at, draw, open_window, pixel, players_hat, text_of }
+import ./helpers { color_at, draw, open_window, pixel, play_music, players_hat, text_of }
 import ./rules/samples { at }
 import ./rules/spot { Spot }
 
@@ -64,5 +64,61 @@ test "the pictures stay whole as the window is resized and zoomed" {
     expect_whole_carousels(tab)
     expect_press_lands(tab)
     tab.click("Clear")
+  }
+}
+
+fn expect_all_in_sight(tab: BrowserTab, width: Int, height: Int) {
+  parts = ["#above", "#riding", ".go"].map(part => tab.bounding_box(css(part)))
+  for i, part in parts {
+    expect 0.0 <= part.x and part.x + part.width <= F64(width)
+    expect 0.0 <= part.y and part.y + part.height <= F64(height)
+    expect not parts[..i].any(other => other.overlaps(part))
+  }
+
+  expect parts[0].width >= 200.0 and parts[1].width >= 200.0
+  expect not tab.overflows_horizontally(css("html"))
+}
+
+test "a phone on its side opens with both pictures and the main button in sight, and can be played" {
+  set_time_limit(2m)
+  (width, height) = each((568, 320), (667, 331), (844, 340), (932, 430))
+  tab = open_window(width, height, has_touch: true)
+  expect_all_in_sight(tab, width, height)
+
+  (x, y) = pixel(tab, "#above", at(5100, 70))
+  tab.finger_down(css("#above"), x, y)
+  tab.finger_up()
+  for control in ["Wait 0.2s", "Undo", "Clear", "Undo", "Inner", "Middle", "Outer"] {
+    tab.tap(control)
+  }
+
+  play_music(tab)
+  expect text_of(tab, "#ending").starts_with("You reach the Zebra at 4.30s")
+  expect text_of(tab, "#score") == "150"
+
+  // A tap fails if something else is in the way.
+  for part in [css("#ending"), css(".receipt"), css(".seats li", showing: "Pony"), "Time"] {
+    tab.tap(part)
+  }
+
+  for part in ["html", "header", "header *", "footer", ".timeline", ".booth *"] {
+    expect not tab.overflows_horizontally(css(part))
+  }
+}
+
+test "a swipe on the words or the controls scrolls, and doesn't draw" {
+  set_time_limit(2m)
+  tab = open_window(667, 331, has_touch: true)
+  for part in [".above header p", "[role=tablist]", ".above footer", ".barker h2", "#riding"] {
+    top = tab.bounding_box(css("#above")).y
+    frame = tab.bounding_box(css(part))
+
+    // The edge that's nearest to a picture is the likeliest to be taken for it.
+    y = if frame.y < top { frame.height - 2.0 } else { 2.0 }
+    tab.finger_down(css(part), frame.width / 2.0, y)
+    tab.finger_move(css(part), frame.width / 2.0, y - 60.0)
+    tab.finger_up()
+    expect tab.bounding_box(css("#above")).y < top and text_of(tab, "#line-time") == "0.00s"
+    tab.scroll_by(css(".barker"), 0.0, -1000.0)
   }
 }
