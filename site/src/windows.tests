@@ -122,3 +122,39 @@ test "a swipe on the words or the controls scrolls, and doesn't draw" {
     tab.scroll_by(css(".barker"), 0.0, -1000.0)
   }
 }
+
+// The widths lie on both sides of those at which the layout changes, and the heights run from the
+// lowest to just short of square.
+test "any wide window opens with both pictures and the main button in sight" {
+  set_time_limit(4m)
+  tab = open_window(1280, 800, has_touch: each(false, true))
+  for width in [568, 703, 704, 850, 991, 992, 1400] {
+    for height in [320, 360, 430, 450, 470, 560, 640, 700, 760, 790, width - 1] {
+      if height >= width { continue }
+      tab.resize(width, height)
+      tab.reload()
+      expect_all_in_sight(tab, width, height)
+    }
+  }
+}
+
+test "turning a phone on its side brings both pictures and the main button into sight" {
+  tab = open_window(375, 667, has_touch: true)
+  tab.resize(667, 331)
+  expect_all_in_sight(tab, 667, 331)
+}
+
+test "upright windows, and wide ones that have room, keep their layouts" {
+  tab = open_window(667, 331)
+  for (width, height, across) in [
+    (1366, 768, 507.0),
+    (1280, 480, 320.0),
+    (900, 780, 420.0),
+    (390, 800, 366.0),
+    (600, 600, 576.0),
+    (768, 1024, 354.0),
+  ] {
+    tab.resize(width, height)
+    expect tab.bounding_box(css("#above")).width == across
+  }
+}
