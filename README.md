@@ -27,6 +27,18 @@ whole game can be played by keyboard. An address such as `?carousel=12` always d
 rounds, as long as the same rivals go out. The numbers run from 1 to 99999, and any other gets a
 random carousel. The browser keeps your best score and whether the sound is on.
 
+## Windows
+
+- At any size and zoom, each picture is the whole carousel, and a press draws where it appears to.
+- A window that's wider than it's tall, from 568 by 320 up, opens with both pictures and the main
+  button wholly in sight, none covering another. Each picture is at least 200 pixels across.
+- Where the usual layout for its width wouldn't do that, the page uses a low one, with the button
+  and the words beside the pictures and the rest under them. It finds out by measuring, when it
+  opens and when the window is resized. Upright windows, and any under 568 wide, never use it.
+- A swipe on the first picture draws, and one on the words or the controls scrolls.
+
+All of that is only tested, with phones and touches emulated.
+
 ## Rings that grip
 
 No ring grips in round 1, the inner does in round 2, the inner and middle in round 3, and all three

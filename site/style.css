@@ -69,6 +69,10 @@ b { color: var(--foreground); font-variant-numeric: tabular-nums }
 canvas { display: block; width: 100%; aspect-ratio: 1; user-select: none }
 #above { cursor: crosshair; touch-action: none }
 
+/* Chromium moves a touch to the nearest thing that responds to one. If these didn't, a swipe on the
+   words next to the picture would draw on it. */
+.view > :is(header, footer):active { cursor: default }
+
 .swatch { display: inline-block; width: 0.8rem; height: 0.8rem; border: 3px solid; border-radius: 50% }
 .swatch.inner { color: #8a6fe0 }
 .swatch.middle { color: #35a3ad }
@@ -95,6 +99,7 @@ canvas { display: block; width: 100%; aspect-ratio: 1; user-select: none }
 .receipt li { display: flex; justify-content: space-between; margin: 0; color: var(--muted-foreground) }
 .receipt li:last-child { margin-top: 0.2rem; padding-top: 0.2rem; border-top: 1px dashed var(--border) }
 
+.replays { display: grid; gap: 0.4rem }
 .key { color: var(--muted-foreground); font-size: 0.8rem; line-height: 1.35 }
 .teller { display: grid; gap: 0.25rem; color: var(--muted-foreground); font-size: 0.8rem; text-align: center }
 
@@ -166,3 +171,49 @@ dialog h2 { margin-bottom: 0.8rem; color: var(--gold); font-size: 1.4rem; outlin
   .dock p { display: block; color: var(--gold); font-size: 0.9rem; font-weight: 700 }
   .go { min-height: 2.6rem; font-size: 0.95rem }
 }
+
+/* A wide window gets this when the layouts above would hide a picture or the main button, which
+   views/fit.stet finds out. Each row above the pictures has a fixed height, so that they fit. */
+.fair.low {
+  --picture: clamp(10rem, 100svh - 6.25rem, 36vw);
+  grid-template:
+    "marquee  marquee  marquee" 3rem
+    "above    riding   dock" auto
+    "above    riding   barker" auto
+    "above    riding   offer" 1fr
+    "timeline timeline timeline" auto
+    / var(--picture) var(--picture) minmax(0, 20rem);
+  gap: 0 0.375rem;
+  padding: 0 0.375rem 0.75rem;
+}
+
+.low .marquee { display: grid; grid-template: "title score buttons" "grip score buttons" / minmax(0, 1fr) auto auto; gap: 0 0.75rem; padding: 0.2rem 0 0.55rem }
+.low h1 { overflow: hidden; font-size: clamp(0.85rem, 2.4vw, 1.15rem); white-space: nowrap; text-overflow: ellipsis; text-shadow: none }
+.low #grip { grid-area: grip; font-size: 0.7rem; line-height: 1; text-align: start }
+.low .marquee dl { grid-area: score; gap: 0.6rem }
+.low .marquee dt { font-size: 0.6rem }
+.low .marquee dd { font-size: 0.9rem }
+.low .marquee .row { grid-area: buttons; gap: 0.25rem }
+.low button.small { padding-inline: 0.45rem; font-size: 0.8rem }
+
+.low .view > header { flex-direction: column; gap: 0; height: 2.75rem }
+.low .view > footer { flex-wrap: wrap; gap: 0; height: auto; min-height: 2.5rem }
+.low .view > footer button { gap: 0.2rem; padding-inline: 0.3rem }
+.low .view h2 { font-size: 0.8rem; line-height: 1.1 }
+.low .view label { font-size: 0.8rem }
+.low .view :is(header p, [role=tab]) { min-height: 0; font-size: 0.8rem; line-height: 1.9rem }
+.low .view [role=tabpanel] { width: auto }
+.low .hint { font-size: 0.7rem }
+.low .hint span { margin-left: 0.9rem; padding: 0.1rem 0.35rem }
+
+/* The button and the words stay beside the pictures, and the rest of the booth goes under them. */
+.low .booth { display: contents }
+.low .booth > * { grid-column: 1 / -1; width: min(100%, 30rem); margin: 0.5rem auto 0 }
+.low .booth > .dock { grid-area: dock; position: static; display: grid; grid-template-columns: 100%; padding: 0; border: 0; background: none }
+.low .booth > .barker { grid-area: barker; min-height: 0; padding: 0.5rem }
+.low .booth > :is(.teller, .replays) { grid-area: offer; align-content: start }
+.low .booth button { padding-inline: 0.45rem; line-height: 1.1; white-space: normal }
+.low .dock p { display: none }
+.low .go { font-size: 0.9rem }
+.low .barker h2 { font-size: 0.9rem }
+.low .barker :is(p, .receipt) { font-size: 0.8rem; line-height: 1.3 }

@@ -38,13 +38,15 @@ pub view Booth() {
       }
     </div>
     if session.can_show_perfect_dash {
-      <button
-        class="small"
-        disabled={playback.phase == :running}
-        on.click={session.show_perfect_dash()}
-      >
-        <Icon name={icons.eye}/>"Watch a perfect dash"
-      </button>
+      <div class="replays">
+        <button
+          class="small"
+          disabled={playback.phase == :running}
+          on.click={session.show_perfect_dash()}
+        >
+          <Icon name={icons.eye}/>"Watch a perfect dash"
+        </button>
+      </div>
     } else {
       <Teller/>
     }
