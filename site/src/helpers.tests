@@ -87,6 +87,15 @@ pub fn play_music(tab: BrowserTab) {
   wait(8s)
 }
 
+// Spends all three tickets on a line along the boardwalk.
+pub fn lose_game(tab: BrowserTab) {
+  draw(tab, [Spot { radius: 9300, angle: 8000 }])
+  for attempt in 0..3 {
+    if attempt > 0 { tab.click("Try again") }
+    play_music(tab)
+  }
+}
+
 // Keeps a test's own copy of the game in step with the page, so that it knows the next deal.
 pub fn win_round(edit game: Game) {
   game.settle(game.deal.perfect_dash)

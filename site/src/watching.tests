@@ -1,0 +1,61 @@
+// Watching the perfect dash, and coming back from it. These all play carousel 7.
+import test_tabs { BrowserTab, css, wait }
+import ./helpers { draw, lose_game, open_fair, play_music, text_of }
+import ./rules/samples { at }
+
+with test_tabs
+
+fn heading(tab: BrowserTab) -> Text { text_of(tab, ".above header p") }
+
+fn watch(tab: BrowserTab) {
+  tab.click("Watch a perfect dash")
+  expect heading(tab) == "This dash takes 4.70s" and not tab.is_visible("Back to your run")
+  wait(8s)
+  expect heading(tab) == "This dash takes 4.70s"
+  expect text_of(tab, ".seats li").contains("Pegasus You sat at 4.70s")
+}
+
+fn win_round_one() -> BrowserTab {
+  tab = open_fair(carousel: 7)
+  draw(tab, [at(5100, 70)])
+  play_music(tab)
+  tab
+}
+
+test "a winner can go to and fro between the dash and their run, and on from either" {
+  set_time_limit(4m)
+  ends_on_dash = each(false, true)
+  tab = win_round_one()
+  for _ in 0..2 {
+    watch(tab)
+    tab.click("Back to your run")
+    expect heading(tab) == "Your line takes 1.60s" and tab.is_visible("You have a seat!")
+    expect text_of(tab, "#ending")
+      == "You reach the Zebra at 4.30s, 0.20s before Otto. Otto is out."
+    expect text_of(tab, ".receipt li") == "A seat 100 | Photo finish 50 | This round 150"
+    expect text_of(tab, "#clock") == "7.00s"
+    expect text_of(tab, ".seats li").contains("Pegasus Mabel sat at 5.17s")
+    expect not tab.is_visible("Back to your run")
+  }
+
+  if ends_on_dash { watch(tab) }
+  expect text_of(tab, "#score") == "150" and text_of(tab, "#round") == "1 of 5"
+  tab.click("Next round")
+  expect heading(tab) == "Your line takes 0.00s" and tab.is_visible("Zita due at 4.10s")
+  expect not tab.is_visible("Back to your run") and tab.name_of(css(".tickets")) == "3 left"
+}
+
+test "someone who's out of tickets gets their last run back" {
+  set_time_limit(4m)
+  tab = open_fair(carousel: 7)
+  lose_game(tab)
+  watch(tab)
+  tab.click("Back to your run")
+  expect tab.is_visible("Left standing") and heading(tab) == "Your line takes 0.53s"
+  expect text_of(tab, "#ending")
+    == "No empty animal comes by while you stand at the end of your line."
+  expect tab.is_visible("Mabel sat at 5.37s")
+
+  tab.click("See your scorecard")
+  expect tab.is_visible("Out of tickets") and text_of(tab, "#total b") == "0 points"
+}
