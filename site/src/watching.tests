@@ -1,6 +1,8 @@
 // Watching the perfect dash, and coming back from it. These all play carousel 7.
-import test_tabs { BrowserTab, css, wait }
-import ./helpers { draw, lose_game, open_fair, play_music, text_of }
+import random
+import test_tabs { BoundingBox, BrowserTab, css, wait }
+import ./helpers { color_at, draw, lose_game, open_fair, play_music, text_of }
+import ./rules/carousel { Ring }
 import ./rules/samples { at }
 
 with test_tabs
@@ -58,4 +60,56 @@ test "someone who's out of tickets gets their last run back" {
 
   tab.click("See your scorecard")
   expect tab.is_visible("Out of tickets") and text_of(tab, "#total b") == "0 points"
+}
+
+// All that the page shows. The pictures are sampled along the lanes, and on the player's line.
+fn showing(tab: BrowserTab) -> (Text, List<BoundingBox>, List<Text>) {
+  spots = List.filled_by(18, i => at(Ring.all[i % 3].lane, 20 * i)) + [at(8000, 86)]
+  colors = ["#above", "#riding"].flat_map(canvas => spots.map(spot => color_at(tab, canvas, spot)))
+  (tab.screen(), tab.bounding_boxes(css(".pins span")), colors)
+}
+
+fn standing(tab: BrowserTab) -> (Text, Text, Text?) {
+  (text_of(tab, ".marquee dl"), tab.name_of(css(".tickets")), tab.stored(:local, "best"))
+}
+
+fn look_around(tab: BrowserTab, edit rng: random.Rng) {
+  tab.click(Ring.all[rng.below(3)].title)
+  tab.type("Time", "{rng.below(150)}")
+  tab.press(["w", "c", "ctrl+z"][rng.below(3)])
+}
+
+test "whatever is looked at meanwhile, coming back shows just what the music's end did" {
+  set_time_limit(4m)
+  tab = open_fair(carousel: 7)
+  match each("won", "won on a retry", "lost") {
+    "lost" => lose_game(tab)
+    ending => {
+      draw(tab, [if ending == "won" { at(5100, 70) } else { at(2900, 40) }])
+      play_music(tab)
+      if ending != "won" {
+        tab.click("Try again")
+        play_music(tab)
+      }
+    }
+  }
+
+  (at_the_end, score) = (showing(tab), standing(tab))
+  tab.type("Time", "40")
+  midway = showing(tab)
+
+  var rng = random.new(1)
+  for viewings in [1, 2] {
+    for _ in 0..viewings {
+      look_around(tab, edit rng)
+      watch(tab)
+      expect showing(tab).2 != at_the_end.2 and standing(tab) == score
+    }
+
+    look_around(tab, edit rng)
+    tab.click("Back to your run")
+    expect showing(tab) == at_the_end and standing(tab) == score
+    tab.type("Time", "40")
+    expect showing(tab) == midway
+  }
 }

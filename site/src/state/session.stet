@@ -51,6 +51,9 @@ tested claim if playback.phase == :finished and not @shows_perfect_dash {
   progress.current.stage == if @story.player.seat is none { :lost } else { :won }
 }
 
+// The dash is only shown once the round has been counted, so it can't be counted in its place.
+tested claim if @shows_perfect_dash { progress.current.stage != :open }
+
 // One button leads through the whole game. These are its label, and whether it can be pressed.
 pub live next_step = match progress.current.stage {
   :open => "Start the music"
