@@ -71,6 +71,18 @@ After "Try again", every rival stands at their start for the first 0.2s of the m
 - From the press of "Try again", all that's shown, said and scored goes by the new times. "Watch a
   perfect dash" shows the round as you last played it.
 
+## Watching a perfect dash
+
+It's offered after a win, and after the last ticket is spent. While it's shown, the heading gives
+its time in place of your line's.
+
+- Once it has played, "Back to your run" brings back the pictures, pins, seats, words and receipt as
+  they stood when your music stopped. That includes the clock, and the ring that the second picture
+  was riding. The slider then moves through your run.
+- You can go to and fro as often as you like, and the main button goes on from either.
+- Neither changes a score, a ticket or a result. It's proved that a round is only counted once. The
+  rest is only tested.
+
 ## What's said of a miss
 
 It's said after the music, or by the fortune teller, and never sooner.

@@ -4,6 +4,7 @@ import ../rules/route { Route }
 import ../rules/story { Story }
 import ../sound/organ
 import ../sound/tune
+import ./lookout
 import ./playback
 import ./progress
 import ./sketch
@@ -13,6 +14,13 @@ pub var shows_scorecard = false
 // Once a round can't be tried again, the pictures can show the dash that it was built around.
 pub var shows_perfect_dash = false
 pub live can_show_perfect_dash = progress.current.stage == :won or progress.current.is_over()
+pub live can_go_back = @shows_perfect_dash and playback.phase == :finished
+
+// The ring that the second picture was riding when the player's own music stopped.
+var ring_at_the_end = lookout.ring
+
+pub live shown_line =
+  if @shows_perfect_dash { progress.current.deal.perfect_dash } else { sketch.route }
 
 // What the rivals do if the player stays out of their way.
 live undisturbed = Story.of(progress.round, Route(progress.round.start))
@@ -20,12 +28,10 @@ live undisturbed = Story.of(progress.round, Route(progress.round.start))
 pub live is_revealed =
   playback.phase != :planning or (progress.current.is_foretold() and not sketch.is_blank)
 
-pub live story = if @shows_perfect_dash {
-  Story.of(progress.round, progress.current.deal.perfect_dash)
-} else if @is_revealed {
-  Story.of(progress.round, sketch.route)
+pub live story = if @is_revealed {
+  Story.of(progress.round, @shown_line)
 } else {
-  @undisturbed.with_plan(sketch.route, progress.round.carousel)
+  @undisturbed.with_plan(@shown_line, progress.round.carousel)
 }
 
 pub live scene = Scene {
@@ -100,6 +106,13 @@ pub fn show_perfect_dash() {
   playback.start()
 }
 
+pub fn back_to_own_run() {
+  if not @can_go_back { return }
+  @shows_perfect_dash = false
+  playback.show(progress.round.music)
+  lookout.choose(@ring_at_the_end)
+}
+
 pub fn close_scorecard() { @shows_scorecard = false }
 
 pub fn start_game(seed: Int) {
@@ -119,7 +132,11 @@ task run_music {
 
     // A hidden tab gets no frames, so a long gap counts as a short one.
     playback.advance(min(now - last_frame, 250.0) / 1000.0, progress.round.music)
-    if playback.phase == :finished { progress.settle(sketch.route) }
+    if playback.phase == :finished and not @shows_perfect_dash {
+      progress.settle(sketch.route)
+      @ring_at_the_end = lookout.ring
+    }
+
     while unheard_tick <= playback.tick {
       for note in tune.notes_at(unheard_tick, @story) { organ.play(note) }
       unheard_tick += 1

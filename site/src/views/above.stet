@@ -29,7 +29,10 @@ pub view AboveView() {
   <section class="view above">
     <header>
       <h2>"From above"</h2>
-      <p>"Your line takes " <b id="line-time">{in_seconds(sketch.route.ticks())}</b></p>
+      <p>
+        if session.shows_perfect_dash { "This dash takes " } else { "Your line takes " }
+        <b id="line-time">{in_seconds(session.shown_line.ticks())}</b>
+      </p>
     </header>
     <div class="board">
       <Easel

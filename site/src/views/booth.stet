@@ -46,6 +46,11 @@ pub view Booth() {
         >
           <Icon name={icons.eye}/>"Watch a perfect dash"
         </button>
+        if session.can_go_back {
+          <button class="small" on.click={session.back_to_own_run()}>
+            <Icon name={icons.undo_2}/>"Back to your run"
+          </button>
+        }
       </div>
     } else {
       <Teller/>
