@@ -1,6 +1,6 @@
 // Where the keyboard's focus is as the music starts and stops. These all play carousel 7.
 import test_tabs { BrowserTab, css, wait }
-import ./helpers { draw, lose_game, open_fair, text_of }
+import ./helpers { draw, lose_game, open_fair, open_round, text_of }
 import ./rules/samples { at }
 
 with test_tabs
@@ -72,4 +72,55 @@ test "a focus that's moved while the music plays stays where it was put" {
   tab.focus("How to play")
   wait(7s)
   expect tab.is_visible("Try again") and tab.is_focused("How to play")
+}
+
+fn focused(tab: BrowserTab) -> Text? {
+  if tab.count(css(":focus")) == 1 { tab.name_of(css(":focus")) } else { none }
+}
+
+// Tab finds the controls, so one that's added later is tried too.
+test "whichever control has the focus keeps it through music that G starts" {
+  set_time_limit(4m)
+  for stop in 0..20 {
+    tab = open_with_line()
+    tab.focus("How to play")
+    for _ in 0..stop { tab.press("tab") }
+    name = focused(tab)
+    tab.press("g")
+    wait(8s)
+    expect tab.is_visible("Left standing")
+    if name == "Start the music" {
+      expect focused(tab) == "Try again"
+      return
+    }
+
+    expect name is not none and focused(tab) == name
+    tab.close()
+  }
+
+  panic("Tab never reached the main button")
+}
+
+test "a control that's switched off keeps the focus, and does nothing" {
+  set_time_limit(4m)
+  tab = open_round(2)
+  draw(tab, [at(9300, 80)])
+  wait(1s)
+  tab.press_in("Ask the fortune teller", "g")
+  for control in ["Ask the fortune teller", "Wait 0.2s", "Undo", "Clear", "Time"] {
+    if control != "Ask the fortune teller" { tab.focus(control) }
+    wait(500ms)
+    clock = text_of(tab, "#clock")
+    for key in ["enter", "space", "home"] { tab.press(key) }
+    expect tab.is_disabled(control) and tab.is_focused(control)
+    expect text_of(tab, "#line-time") == "0.53s" and text_of(tab, "#clock") >= clock
+    expect tab.is_visible("Ask the fortune teller") and tab.value("Time") != "0"
+  }
+
+  // Clear switches itself off.
+  wait(8s)
+  tab.click("Try again")
+  tab.press_in("Clear", "enter")
+  wait(1s)
+  expect tab.is_disabled("Clear") and tab.is_focused("Clear")
 }
