@@ -39,6 +39,18 @@ random carousel. The browser keeps your best score and whether the sound is on.
 
 All of that is only tested, with phones and touches emulated.
 
+## The keyboard's focus
+
+- The music never moves the focus. It stays on the button that started it, or where it was when you
+  pressed G, or wherever you've put it since. The exception is "Ask the fortune teller", which goes
+  when the round is over.
+- A control that's switched off does nothing, but keeps the focus, and Tab still stops at it. So use
+  views/button.stet or `aria-disabled`, and never `disabled`.
+- After "Back to your run", the focus is on "Watch a perfect dash".
+- Holding Enter down presses a button only once, so it never spends a second ticket.
+
+All of that is only tested.
+
 ## Rings that grip
 
 No ring grips in round 1, the inner does in round 2, the inner and middle in round 3, and all three

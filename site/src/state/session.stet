@@ -19,8 +19,11 @@ pub live can_go_back = @shows_perfect_dash and playback.phase == :finished
 // The ring that the second picture was riding when the player's own music stopped.
 var ring_at_the_end = lookout.ring
 
-pub live shown_line =
-  if @shows_perfect_dash { progress.current.deal.perfect_dash } else { sketch.route }
+pub live shown_line = if @shows_perfect_dash {
+  progress.current.deal.perfect_dash
+} else {
+  sketch.route
+}
 
 // What the rivals do if the player stays out of their way.
 live undisturbed = Story.of(progress.round, Route(progress.round.start))

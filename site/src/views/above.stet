@@ -5,6 +5,7 @@ import ../rules/spot { Point, Spot }
 import ../rules/story { in_seconds }
 import ../state/session
 import ../state/sketch
+import ./button { Button }
 import ./easel { Easel }
 
 fn spot_under(event: PointerEvent) -> Spot {
@@ -55,24 +56,24 @@ pub view AboveView() {
 
 view Tools() {
   <footer>
-    <button
+    <Button
       class="ghost small"
       data-tip="Stand at the end of your line, to let a pole go by or a gripping ring carry you"
       data-tip-keys="W"
-      disabled={not sketch.can_extend}
-      on.click={sketch.wait()}
+      is_off={not sketch.can_extend}
+      on.press={sketch.wait()}
     >
       <Icon name={icons.hourglass}/>"Wait 0.2s"
-    </button>
-    <button class="ghost small" disabled={not sketch.can_undo} on.click={sketch.undo_last()}>
+    </Button>
+    <Button class="ghost small" is_off={not sketch.can_undo} on.press={sketch.undo_last()}>
       <Icon name={icons.undo_2}/>"Undo"
-    </button>
-    <button
+    </Button>
+    <Button
       class="ghost small"
-      disabled={sketch.is_blank or not sketch.can_draw}
-      on.click={sketch.clear()}
+      is_off={sketch.is_blank or not sketch.can_draw}
+      on.press={sketch.clear()}
     >
       <Icon name={icons.eraser}/>"Clear"
-    </button>
+    </Button>
   </footer>
 }

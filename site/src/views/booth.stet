@@ -6,6 +6,7 @@ import ../state/playback
 import ../state/progress
 import ../state/session
 import ../state/sketch
+import ./button { Button }
 import ./seats { Seats }
 
 live has_seat = session.story.player.seat is not none
@@ -19,14 +20,19 @@ live headline = match playback.phase {
   :finished => if @has_seat { "You have a seat!" } else { "Left standing" }
 }
 
+fn go_back() {
+  session.back_to_own_run()
+  Window.focus("watch")
+}
+
 pub view Booth() {
   <aside class="booth">
     <div class="dock">
       <p aria-hidden="true">{@headline}</p>
-      <button class="primary go" disabled={not session.can_go_on} on.click={session.go_on()}>
+      <Button class="primary go" is_off={not session.can_go_on} on.press={session.go_on()}>
         <Icon name={icons.music}/>
         {session.next_step}
-      </button>
+      </Button>
     </div>
     <div class="barker" role="status">
       <h2>{@headline}</h2>
@@ -39,15 +45,16 @@ pub view Booth() {
     </div>
     if session.can_show_perfect_dash {
       <div class="replays">
-        <button
+        <Button
+          id="watch"
           class="small"
-          disabled={playback.phase == :running}
-          on.click={session.show_perfect_dash()}
+          is_off={playback.phase == :running}
+          on.press={session.show_perfect_dash()}
         >
           <Icon name={icons.eye}/>"Watch a perfect dash"
-        </button>
+        </Button>
         if session.can_go_back {
-          <button class="small" on.click={session.back_to_own_run()}>
+          <button class="small" on.click={go_back()}>
             <Icon name={icons.undo_2}/>"Back to your run"
           </button>
         }
@@ -108,9 +115,9 @@ view Teller() {
     } else if progress.current.is_foretold() {
       <p>"The fortune teller reads your line for free in the first round."</p>
     } else {
-      <button class="small" disabled={not sketch.can_draw} on.click={progress.ask_teller()}>
+      <Button class="small" is_off={not sketch.can_draw} on.press={progress.ask_teller()}>
         <Icon name={icons.sparkles}/>"Ask the fortune teller"
-      </button>
+      </Button>
       <p>"She takes half of this round's points."</p>
     }
   </div>

@@ -3,6 +3,7 @@
 .timeline b { font-size: 1.05rem; white-space: nowrap }
 
 input { display: block; width: 100%; height: 1.25rem; min-height: 0; margin: 0 }
+input[aria-disabled=true] { pointer-events: none }
 
 /* The margin is half of the slider's thumb, so that a pin lines up with the thumb's middle. */
 .pins { position: relative; height: 1.5rem; margin-inline: 0.5rem }

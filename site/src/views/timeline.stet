@@ -24,7 +24,7 @@ pub view Timeline() {
         aria-valuetext={in_seconds(playback.tick)}
         min="0"
         max={progress.round.music}
-        disabled={playback.phase == :running}
+        aria-disabled={playback.phase == :running}
         value={playback.tick}
         on.input={playback.show(value)}
       />
