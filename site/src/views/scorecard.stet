@@ -30,7 +30,10 @@ action copy_challenge() {
   link = "{window.location.origin}{window.location.pathname}?carousel={progress.current.seed}"
   boast = "I scored {progress.current.points().with_commas()} at Musical Chairs on the Carousel."
   if await Clipboard.write("{boast} {link}") {
-    toasts.show("Copied. The link leads to this very carousel.", kind: :success)
+    toasts.show(
+      "Copied. The link starts with the same first round. Later rounds depend on who goes out.",
+      kind: :success,
+    )
   } else {
     toasts.show("This browser wouldn't copy it. The link is {link}", kind: :error, duration: 0s)
   }
