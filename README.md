@@ -176,9 +176,8 @@ rules/outcomes.stet proves what follows from them. All the proofs share these ga
 - That a bent line is always found is only tested. It has been tried once for every carousel, with
   every set of rivals who could be left. If none were found, "Try again" would report an error.
 
-**A carousel's number deals the same rounds as before the rings gripped.** That's only tested, by a
-checksum of twenty carousels. It was compared once for 3,000. Who goes out can differ, since a
-robbed rival may now be carried, and then so do the later rounds.
+**A carousel's number always deals the same rounds, as long as the same rivals go out.** That's only
+tested, by a checksum of twenty carousels.
 
 **Collisions use where a pole is at that moment.**
 
@@ -229,6 +228,11 @@ nobody has listened to them.
   through each other, and through the faint horses that already have riders.
 - A rival whose animal you take stands at the end of their line, and may take another's if it comes
   by. A tie between two rivals goes to the one who's listed first.
+
+## Limits
+
+- The arrow keys do nothing while a line heads straight into the fence, until you back up.
+- A swipe in the thin margin beside the first picture draws.
 
 ## The code
 
