@@ -1,7 +1,7 @@
 import test_tabs { css, open_tab, wait }
-import ./helpers { draw, lose_game, open_fair, play_music, text_of, trace, win_round }
+import ./helpers { draw, lose_game, open_fair, play_music, text_of, trace }
 import ./rules/game { Game }
-import ./rules/samples { at }
+import ./rules/samples { at, win_round }
 
 with test_tabs
 

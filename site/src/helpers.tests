@@ -5,6 +5,7 @@ import ./rules/cast { Character }
 import ./rules/deal { Deal, deal }
 import ./rules/game { Game }
 import ./rules/route { Route }
+import ./rules/samples { win_round }
 import ./rules/spot { Spot }
 
 // On this carousel, a line that goes straight in meets no pole, which would delay it.
@@ -96,13 +97,8 @@ pub fn lose_game(tab: BrowserTab) {
   }
 }
 
-// Keeps a test's own copy of the game in step with the page, so that it knows the next deal.
-pub fn win_round(edit game: Game) {
-  game.settle(game.deal.perfect_dash)
-  game.go_on()
-}
-
-// Wins the round that's open by its perfect dash, and goes on to the next.
+// Wins the page's round by its perfect dash, and goes on to the next. `game` is the test's own
+// copy, which is kept in step so that it knows the next deal.
 pub fn dash_through(tab: BrowserTab, edit game: Game) {
   trace(tab, game.deal.perfect_dash)
   play_music(tab)

@@ -1,9 +1,7 @@
 import test_tabs { css, wait }
-import ./helpers {
-  color_at, draw, first_deal, open_fair, play_music, players_hat, text_of, trace, win_round,
-}
+import ./helpers { color_at, draw, first_deal, open_fair, play_music, players_hat, text_of, trace }
 import ./rules/game { Game }
-import ./rules/samples { at }
+import ./rules/samples { at, win_round }
 
 with test_tabs
 

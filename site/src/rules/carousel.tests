@@ -1,16 +1,14 @@
-import ./samples { at }
-
-const carousel = Carousel { inner: 300, middle: -200, outer: 100 }
+import ./samples { at, gripping, loose }
 
 test "each ring carries its fixtures at its own speed" {
-  expect carousel.place(Fixture { ring: :inner, home: at(2900, 10) }, 30) == at(2900, 100)
-  expect carousel.place(Fixture { ring: :middle, home: at(5100, 10) }, 30) == at(5100, 310)
-  expect carousel.place(Fixture { ring: :outer, home: at(7300, 10) }, 30) == at(7300, 40)
+  expect loose.place(Fixture { ring: :inner, home: at(2900, 10) }, 30) == at(2900, 100)
+  expect loose.place(Fixture { ring: :middle, home: at(5100, 10) }, 30) == at(5100, 310)
+  expect loose.place(Fixture { ring: :outer, home: at(7300, 10) }, 30) == at(7300, 40)
 }
 
 test "to a rider, someone who stands still drifts backward" {
-  expect carousel.seen_from(:riding(:outer), at(9000, 90), 30) == at(9000, 60)
-  expect carousel.seen_from(:riding(:middle), at(9000, 90), 30) == at(9000, 150)
+  expect loose.seen_from(:riding(:outer), at(9000, 90), 30) == at(9000, 60)
+  expect loose.seen_from(:riding(:middle), at(9000, 90), 30) == at(9000, 150)
 }
 
 test "the rings reach from the organ to the rim" {
@@ -23,12 +21,11 @@ test "the rings reach from the organ to the rim" {
 
 test "a ring that grips carries whoever stands on it, up to and including its outer edge" {
   (radius, degrees) = each((2100, 10), (4000, 10), (4001, 350), (6200, 350), (6201, 10))
-  expect Carousel { ..carousel, gripping: [:middle] }.carry(at(radius, 10), ticks: 10)
+  expect Carousel { ..loose, gripping: [:middle] }.carry(at(radius, 10), ticks: 10)
     == at(radius, degrees)
 }
 
 test "the boardwalk never grips" {
-  all_gripping = Carousel { ..carousel, gripping: Ring.all }
-  expect all_gripping.carry(at(8400, 10)) == at(8400, 11)
-  expect all_gripping.carry(at(8401, 10)) == at(8401, 10)
+  expect gripping.carry(at(8400, 10)) == at(8400, 11)
+  expect gripping.carry(at(8401, 10)) == at(8401, 10)
 }

@@ -1,35 +1,25 @@
 // Worked examples from real carousels, which is number 7 unless another is named.
-import ./carousel { Ring }
-import ./commentary
 import ./game { Game }
 import ./round { Round }
 import ./route { Route }
-import ./samples { at, game_in_round }
+import ./samples { at, game_in_round, straight_to, told }
 import ./spot { Spot }
 import ./story { Story, in_seconds }
 
 fn round_number(number: Int) -> Round { game_in_round(number).deal.round }
 
-fn straight_in(round: Round, ring: Ring) -> Route {
-  var route = Route(round.start)
-  route.head_for(at(ring.lane, 90), round.music)
-  route
-}
-
-fn told(round: Round, route: Route) -> Text { commentary.ending(round, Story.of(round, route)) }
-
 test "in round 1 nobody is carried" {
   round = round_number(1)
-  route = straight_in(round, :middle)
+  route = straight_to(round, :middle, 90)
   expect told(round, route) == "You reach the Zebra at 3.73s, 0.77s before Otto."
   expect Story.of(round, route).player.at(112) == at(5100, 90)
 }
 
 test "in round 2 the outer ring still brings an animal, and the inner ring doesn't" {
   round = round_number(2)
-  expect told(round, straight_in(round, :outer)).starts_with("You reach the Unicorn at 3.40s")
+  expect told(round, straight_to(round, :outer, 90)).starts_with("You reach the Unicorn at 3.40s")
 
-  route = straight_in(round, :inner)
+  route = straight_to(round, :inner, 90)
   player = Story.of(round, route).player
   expect player.bumps.map(tick => in_seconds(tick)) == ["0.53s", "2.63s"]
   expect in_seconds(player.walked) == "3.53s"
@@ -46,7 +36,7 @@ test "a Wait on a border goes with the ring inside it, and one on the boardwalk 
 
 test "in round 3 someone who stops on the inner lane keeps to their spot of it" {
   round = round_number(3)
-  route = straight_in(round, :inner)
+  route = straight_to(round, :inner, 90)
   player = Story.of(round, route).player
   expect in_seconds(player.walked) == "2.13s" and player.at(64) == at(2900, 90)
   expect player.at(94) == Spot { radius: 2900, angle: 1680 }
@@ -57,7 +47,7 @@ test "in round 3 someone who stops on the inner lane keeps to their spot of it" 
 
 test "in round 3 waiting on the middle lane gets no nearer, but walking back along it does" {
   round = round_number(3)
-  var route = straight_in(round, :middle)
+  var route = straight_to(round, :middle, 90)
   expect route.ticks() == 42 and told(round, route) == "You miss the Unicorn by 1.89 m."
 
   for _ in 0..5 { route.pause(6, round.carousel, round.music) }
@@ -71,8 +61,7 @@ test "in round 3 waiting on the middle lane gets no nearer, but walking back alo
 
 test "in round 4 the poles are blamed for a line that would win without them" {
   round = round_number(4)
-  var route = Route(round.start)
-  route.head_for(at(5100, 50), round.music)
+  route = straight_to(round, :middle, 50)
   player = Story.of(round, route).player
   expect route.ticks() == 63 and in_seconds(player.walked) == "3.50s"
   expect player.bumps.map(tick => in_seconds(tick)) == ["1.73s", "2.53s"]
@@ -83,7 +72,7 @@ test "in round 4 the poles are blamed for a line that would win without them" {
 test "in round 5 there's nothing to miss on a ring that has no animal" {
   round = round_number(5)
   expect round.rivals[0].mount.ring == :outer
-  expect told(round, straight_in(round, :inner))
+  expect told(round, straight_to(round, :inner, 90))
     == "No empty animal comes by while you stand at the end of your line."
 }
 
@@ -100,12 +89,6 @@ test "on carousel 17 a robbed rival is carried along, and so can't rob another" 
 
   game.settle(game.deal.perfect_dash)
   expect game.wins[1].left_standing == :zita
-}
-
-fn straight_to(game: Game, ring: Ring, degrees: Int) -> Route {
-  var route = Route(game.deal.round.start)
-  route.head_for(at(ring.lane, degrees), game.deal.round.music)
-  route
 }
 
 // Plays a line, and says how it ended and what it was worth, as in "… for 150".
@@ -128,7 +111,7 @@ fn due_times(game: Game) -> Text {
 
 test "a line that loses by less than the head start wins the retry" {
   var game = Game(7)
-  route = straight_to(game, :inner, 40)
+  route = straight_to(game.deal.round, :inner, 40)
   expect in_seconds(route.ticks()) == "2.57s"
   expect play(edit game, route) == "You reach the Unicorn at 4.30s, 0.13s after Zita. for 0"
   expect due_times(game) == "Zita 4.37s, Otto 4.70s, Mabel 5.37s, Felix 5.83s, Bruno 6.50s"
@@ -138,7 +121,7 @@ test "a line that loses by less than the head start wins the retry" {
 
 test "on a retry the player sets off at once, and the rivals at the seventh tick" {
   game = retry_of_round(1)
-  route = straight_to(game, :inner, 40)
+  route = straight_to(game.deal.round, :inner, 40)
   story = Story.of(game.deal.round, route)
   expect story.player.spots[..=7] == route.spots[..=7]
   for i, rival in round_number(1).rivals {
@@ -149,7 +132,7 @@ test "on a retry the player sets off at once, and the rivals at the seventh tick
 
 test "a line that loses by just the head start ties the retry" {
   var game = Game(7)
-  route = straight_to(game, :inner, 270)
+  route = straight_to(game.deal.round, :inner, 270)
   expect in_seconds(route.ticks()) == "4.73s"
   expect Story.of(game.deal.round, route).player.bumps.map(tick => in_seconds(tick)) == ["1.50s"]
   expect play(edit game, route).starts_with("You reach the Stag at 5.83s, 0.20s after Felix.")
@@ -159,7 +142,7 @@ test "a line that loses by just the head start ties the retry" {
 
 test "a photo finish on a first try may be none on a retry" {
   var first = Game(7), again = retry_of_round(1)
-  route = straight_to(first, :middle, 70)
+  route = straight_to(first.deal.round, :middle, 70)
   expect in_seconds(route.ticks()) == "1.60s"
   expect play(edit first, route) == "You reach the Zebra at 4.30s, 0.20s before Otto. for 150"
   expect play(edit again, route) == "You reach the Zebra at 4.30s, 0.40s before Otto. for 100"
@@ -176,7 +159,7 @@ test "the round after a retry has no head start" {
 test "the fortune teller takes her half of a retry too" {
   (is_asked, points) = each((true, 75), (false, 150))
   var game = game_in_round(2)
-  route = straight_to(game, :outer, 70)
+  route = straight_to(game.deal.round, :outer, 70)
   expect in_seconds(route.ticks()) == "1.13s"
   expect play(edit game, route).starts_with("You reach the Unicorn at 4.20s, 0.03s after Zita.")
   if is_asked { game.ask_teller() }
@@ -185,7 +168,7 @@ test "the fortune teller takes her half of a retry too" {
 
 test "a third try has no more of a head start than the second" {
   var game = game_in_round(3)
-  route = straight_to(game, :outer, 90)
+  route = straight_to(game.deal.round, :outer, 90)
   for late in ["2.23s", "2.03s", "2.03s"] {
     expect play(edit game, route).starts_with("You reach the Zebra at 6.77s, {late} after Otto.")
   }

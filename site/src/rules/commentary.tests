@@ -2,11 +2,9 @@ import ./carousel { Fixture }
 import ./round { Rival }
 import ./route { Route }
 import ./spot { Spot }
-import ./samples { at, duel, gripping, gripping_duel, loose, on_outer, walk_in }
+import ./samples { at, duel, gripping, gripping_duel, loose, on_outer, told, walk_in }
 
 const nothing_comes = "No empty animal comes by while you stand at the end of your line."
-
-fn told(round: Round, route: Route) -> Text { ending(round, Story.of(round, route)) }
 
 fn standing_at(spot: Spot, round: Round) -> Text {
   told(Round { ..round, start: spot }, Route(spot))

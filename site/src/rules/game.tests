@@ -1,8 +1,6 @@
 import ./round { Rival, Round }
 import ./route { Route }
-import ./samples { duel, on_outer, walk_in }
-
-fn play_perfectly(edit game: Game) { game.settle(game.deal.perfect_dash) }
+import ./samples { duel, on_outer, walk_in, win_round }
 
 fn stand_still(edit game: Game) { game.settle(Route(game.deal.round.start)) }
 
@@ -26,7 +24,7 @@ test "there's one seat fewer each round, until the player has beaten everyone" {
     expect game.round_number() == round and game.deal.round.rivals.size == 6 - round
     expect game.deal == deal(seed, round - 1, game.rivals)
     expect not game.is_over()
-    play_perfectly(edit game)
+    game.settle(game.deal.perfect_dash)
     expect game.round_number() == round
     expect not game.rivals.has(game.wins[round - 1].left_standing)
     game.go_on()
@@ -71,8 +69,7 @@ test "the fortune teller is free in the first round, and then takes half of a ro
   for round in 1..=3 {
     expect game.is_foretold() == (round == 1)
     if round < 3 { game.ask_teller() }
-    play_perfectly(edit game)
-    game.go_on()
+    win_round(edit game)
   }
 
   expect game.wins.map(win => win.score.points()) == [400, 200, 400]

@@ -1,9 +1,11 @@
 // Values that several files' tests share.
 import ./carousel { Carousel, Fixture, Ring, Tick, longest_tune }
+import ./commentary
 import ./game { Game }
 import ./round { Rival, Round }
 import ./route { Route }
 import ./spot { Angle, Spot }
+import ./story { Story }
 
 pub const loose = Carousel { inner: 300, middle: -200, outer: 100 }
 pub const gripping = Carousel { ..loose, gripping: Ring.all }
@@ -35,13 +37,26 @@ pub fn gripping_duel(start_degrees: Int) -> Round {
   Round { ..duel(start_degrees), carousel: gripping }
 }
 
+// The line that one click on a ring's lane draws.
+pub fn straight_to(round: Round, ring: Ring, degrees: Int) -> Route {
+  var route = Route(round.start)
+  route.head_for(at(ring.lane, degrees), round.music)
+  route
+}
+
+// What the player is told of how this line ends.
+pub fn told(round: Round, route: Route) -> Text { commentary.ending(round, Story.of(round, route)) }
+
+// Wins the round that's open by its perfect dash, and goes on to the next.
+pub fn win_round(edit game: Game) {
+  game.settle(game.deal.perfect_dash)
+  game.go_on()
+}
+
 // A game whose earlier rounds were won by their perfect dashes.
 pub fn game_in_round(number: Int, carousel: Int = 7) -> Game {
   var game = Game(carousel)
-  for _ in 1..number {
-    game.settle(game.deal.perfect_dash)
-    game.go_on()
-  }
+  for _ in 1..number { win_round(edit game) }
 
   game
 }
