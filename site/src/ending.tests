@@ -1,7 +1,6 @@
 import test_tabs { css, open_tab, wait }
-import ./helpers { draw, lose_game, open_fair, play_music, text_of, trace }
+import ./helpers { dash_through, lose_game, open_fair, text_of }
 import ./rules/game { Game }
-import ./rules/samples { at, win_round }
 
 with test_tabs
 
@@ -9,12 +8,7 @@ test "five perfect dashes win the game, and the best score is kept" {
   set_time_limit(4m)
   tab = open_fair()
   var game = Game(helpers.seed)
-  for round in 1..=5 {
-    trace(tab, game.deal.perfect_dash)
-    play_music(tab)
-    win_round(edit game)
-    if round < 5 { tab.click("Next round") }
-  }
+  for _ in 1..=5 { dash_through(tab, edit game) }
 
   helpers.expect_dialog_opens_at_its_top(tab, "See your scorecard")
   tab.click("See your scorecard")
@@ -45,12 +39,8 @@ test "three losses end the game, without harming the best score" {
   tab = open_fair()
   tab.store(:local, "best", "750")
   seats = text_of(tab, ".seats li")
-  draw(tab, [at(8650, 90)])
-  for button in ["Try again", "Try again", "See your scorecard"] {
-    play_music(tab)
-    tab.click(button)
-  }
-
+  lose_game(tab)
+  tab.click("See your scorecard")
   expect tab.is_visible("Out of tickets") and tab.is_visible("You didn't get a seat this time.")
   expect text_of(tab, "#total") == "0 points on carousel no. 12. Your best is 750."
 

@@ -1,6 +1,6 @@
 // Steps that the page tests share. The geometry is worked out afresh here, so that it checks the
 // page's own.
-import test_tabs { BrowserTab, css, open_blank_tab, open_tab, wait }
+import test_tabs { BrowserTab, css, open_blank_tab, wait }
 import ./rules/cast { Character }
 import ./rules/deal { Deal, deal }
 import ./rules/game { Game }
@@ -11,25 +11,18 @@ import ./rules/spot { Spot }
 // On this carousel, a line that goes straight in meets no pole, which would delay it.
 pub const seed = 12
 
-pub fn open_fair(carousel: Int = seed) -> BrowserTab {
-  tab = open_tab("/?carousel={carousel}")
-  tab.set_frame_rate(4)
-  wait(500ms)
-  tab
-}
-
-// Opens carousel 7 in a window that has its size before the page loads.
-pub fn open_window(
-  width: Int,
-  height: Int,
+// The window has its size before the page loads.
+pub fn open_fair(
+  carousel: Int = seed,
+  window: (Int, Int) = (1280, 800),
   zoom: F64 = 1.0,
   has_touch: Bool = false,
 ) -> BrowserTab {
   tab = open_blank_tab(browser: if has_touch { "phone" } else { "tab" })
   if has_touch { tab.add_touch_screen() }
-  tab.resize(width, height, pixel_ratio: zoom)
+  tab.resize(window.0, window.1, pixel_ratio: zoom)
   tab.set_frame_rate(4)
-  tab.visit("/?carousel=7")
+  tab.visit("/?carousel={carousel}")
   wait(500ms)
   tab
 }
@@ -75,6 +68,17 @@ pub fn draw(tab: BrowserTab, spots: [Spot]) {
 
 pub fn text_of(tab: BrowserTab, selector: Str) -> Text { tab.texts(css(selector)).join(" | ") }
 
+// The timeline has a pin at each of these ticks: the rivals' in their order, and then the player's.
+pub fn expect_pins_at(tab: BrowserTab, ticks: [Int], music: Int) {
+  track = tab.bounding_box(css(".pins.below"))
+  pins = tab.bounding_boxes(css(".pins span"))
+  expect pins.size == ticks.size
+  for i, pin in pins {
+    along = (pin.x + pin.width / 2.0 - track.x) / track.width
+    expect (along * F64(music)).is_near(F64(ticks[i]), 0.4)
+  }
+}
+
 // Follows a route closely enough to get the same result.
 pub fn trace(tab: BrowserTab, route: Route) {
   var spots = List<Spot>()
@@ -97,13 +101,13 @@ pub fn lose_game(tab: BrowserTab) {
   }
 }
 
-// Wins the page's round by its perfect dash, and goes on to the next. `game` is the test's own
+// Wins the page's round by its perfect dash, and goes on to any next one. `game` is the test's own
 // copy, which is kept in step so that it knows the next deal.
 pub fn dash_through(tab: BrowserTab, edit game: Game) {
   trace(tab, game.deal.perfect_dash)
   play_music(tab)
-  tab.click("Next round")
   win_round(edit game)
+  if not game.is_over() { tab.click("Next round") }
 }
 
 // Opens carousel 7 at a later round.

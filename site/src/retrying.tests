@@ -1,9 +1,10 @@
 // A retry, as the page shows it. These all play carousel 7.
 import test_tabs { BrowserTab, css, wait }
-import ./helpers { color_at, draw, open_fair, open_round, play_music, players_hat, text_of, trace }
+import ./helpers {
+  color_at, draw, expect_pins_at, open_fair, open_round, play_music, players_hat, text_of, trace,
+}
 import ./rules/game { Game }
-import ./rules/route { Route }
-import ./rules/samples { at }
+import ./rules/samples { at, straight_to }
 
 with test_tabs
 
@@ -49,16 +50,10 @@ test "the pictures and the pins go by the rivals' new times" {
   first = Game(7).deal.round
   lose_round_one(tab)
   tab.click("Try again")
-
-  track = tab.bounding_box(css(".pins.below"))
-  for i, pin in tab.bounding_boxes(css(".pins span")) {
-    along = (pin.x + pin.width / 2.0 - track.x) / track.width
-    expect (along * F64(first.music)).is_near(F64([131, 141, 161, 175, 195, 77][i]), 0.4)
-  }
+  expect_pins_at(tab, [131, 141, 161, 175, 195, 77], first.music)
 
   // A hat reaches under four steps from its middle, so this tells the two tries apart.
-  var route = Route(first.start)
-  route.head_for(at(2900, 40), first.music)
+  route = straight_to(first, :inner, 40)
   for tick in [6, 18] {
     tab.type("Time", "{tick}")
     expect color_at(tab, "#above", route.spots[tick]) == players_hat

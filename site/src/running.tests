@@ -1,6 +1,7 @@
 import test_tabs { BrowserTab, css, wait }
 import ./helpers {
-  color_at, draw, first_deal, open_fair, play_music, players_hat, pole_red, text_of, trace,
+  color_at, draw, expect_pins_at, first_deal, open_fair, play_music, players_hat, pole_red, text_of,
+  trace,
 }
 import ./rules/game { Game }
 import ./rules/samples { at }
@@ -97,12 +98,8 @@ test "the timeline pins each walker where their line ends" {
   tab = open_fair()
   round = first_deal().round
   draw(tab, [at(3250, 90)])
-  track = tab.bounding_box(css(".pins.below"))
   ticks = round.rivals.map(rival => rival.route.spots.size - 1) + [60]
-  for i, pin in tab.bounding_boxes(css(".pins span")) {
-    along = (pin.x + pin.width / 2.0 - track.x) / track.width
-    expect (along * F64(round.music)).is_near(F64(ticks[i]), 0.4)
-  }
+  expect_pins_at(tab, ticks, round.music)
 }
 
 test "a pole holds the player up in both views, and costs points" {

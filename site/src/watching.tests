@@ -17,17 +17,12 @@ fn watch(tab: BrowserTab) {
   expect text_of(tab, ".seats li").contains("Pegasus You sat at 4.70s")
 }
 
-fn win_round_one() -> BrowserTab {
-  tab = open_fair(carousel: 7)
-  draw(tab, [at(5100, 70)])
-  play_music(tab)
-  tab
-}
-
 test "a winner can go to and fro between the dash and their run, and on from either" {
   set_time_limit(4m)
   ends_on_dash = each(false, true)
-  tab = win_round_one()
+  tab = open_fair(carousel: 7)
+  draw(tab, [at(5100, 70)])
+  play_music(tab)
   for _ in 0..2 {
     watch(tab)
     tab.click("Back to your run")

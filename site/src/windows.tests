@@ -1,7 +1,7 @@
 // The page in windows of many sizes. These all open carousel 7.
 import random
 import test_tabs { BrowserTab, css, wait }
-import ./helpers { color_at, draw, open_window, pixel, play_music, players_hat, text_of }
+import ./helpers { color_at, draw, open_fair, pixel, play_music, players_hat, text_of }
 import ./rules/samples { at }
 import ./rules/spot { Spot }
 
@@ -32,7 +32,7 @@ fn expect_press_lands(tab: BrowserTab) {
 
 test "a picture that opens 300 pixels wide shows the whole carousel" {
   (width, height, zoom) = each((324, 700, 1.0), (500, 965, 1.0), (1280, 631, 0.8))
-  tab = open_window(width, height, zoom: zoom)
+  tab = open_fair(carousel: 7, window: (width, height), zoom: zoom)
   expect_whole_carousels(tab)
   expect_press_lands(tab)
 }
@@ -42,11 +42,11 @@ test "a picture that opens 300 pixels wide shows the whole carousel" {
 test "however many of the screen's pixels a picture has, it's whole and takes a press" {
   set_time_limit(4m)
   (width, height) = each((390, 800), (800, 1000), (1366, 768), (844, 340))
-  sample = open_window(width, height)
+  sample = open_fair(carousel: 7, window: (width, height))
   for canvas in ["#above", "#riding"] {
     across = sample.bounding_box(css(canvas)).width.round()
     for pixels in [300.0, 301.0] {
-      tab = open_window(width, height, zoom: pixels / across)
+      tab = open_fair(carousel: 7, window: (width, height), zoom: pixels / across)
       expect_whole_carousels(tab)
       expect_press_lands(tab)
       tab.close()
@@ -56,7 +56,7 @@ test "however many of the screen's pixels a picture has, it's whole and takes a 
 
 test "the pictures stay whole as the window is resized and zoomed" {
   set_time_limit(4m)
-  tab = open_window(1280, 800)
+  tab = open_fair(carousel: 7, window: (1280, 800))
   var rng = random.new(1)
   for _ in 0..12 {
     tab.resize(320 + rng.below(1600), 320 + rng.below(900), pixel_ratio: 1.0 + 2.0 * rng.float())
@@ -82,7 +82,7 @@ fn expect_all_in_sight(tab: BrowserTab, width: Int, height: Int) {
 test "a phone on its side opens with both pictures and the main button in sight, and can be played" {
   set_time_limit(2m)
   (width, height) = each((568, 320), (667, 331), (844, 340), (932, 430))
-  tab = open_window(width, height, has_touch: true)
+  tab = open_fair(carousel: 7, window: (width, height), has_touch: true)
   expect_all_in_sight(tab, width, height)
 
   (x, y) = pixel(tab, "#above", at(5100, 70))
@@ -108,7 +108,7 @@ test "a phone on its side opens with both pictures and the main button in sight,
 
 test "a swipe on the words or the controls scrolls, and doesn't draw" {
   set_time_limit(2m)
-  tab = open_window(667, 331, has_touch: true)
+  tab = open_fair(carousel: 7, window: (667, 331), has_touch: true)
   for part in [".above header p", "[role=tablist]", ".above footer", ".barker h2", "#riding"] {
     top = tab.bounding_box(css("#above")).y
     frame = tab.bounding_box(css(part))
@@ -127,7 +127,7 @@ test "a swipe on the words or the controls scrolls, and doesn't draw" {
 // lowest to just short of square.
 test "any wide window opens with both pictures and the main button in sight" {
   set_time_limit(4m)
-  tab = open_window(1280, 800, has_touch: each(false, true))
+  tab = open_fair(carousel: 7, window: (1280, 800), has_touch: each(false, true))
   for width in [568, 703, 704, 850, 991, 992, 1400] {
     for height in [320, 360, 430, 450, 470, 560, 640, 700, 760, 790, width - 1] {
       if height >= width { continue }
@@ -139,13 +139,13 @@ test "any wide window opens with both pictures and the main button in sight" {
 }
 
 test "turning a phone on its side brings both pictures and the main button into sight" {
-  tab = open_window(375, 667, has_touch: true)
+  tab = open_fair(carousel: 7, window: (375, 667), has_touch: true)
   tab.resize(667, 331)
   expect_all_in_sight(tab, 667, 331)
 }
 
 test "upright windows, and wide ones that have room, keep their layouts" {
-  tab = open_window(667, 331)
+  tab = open_fair(carousel: 7, window: (667, 331))
   for (width, height, across) in [
     (1366, 768, 507.0),
     (1280, 480, 320.0),
