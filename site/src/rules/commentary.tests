@@ -2,7 +2,9 @@ import ./carousel { Fixture }
 import ./round { Rival }
 import ./route { Route }
 import ./spot { Spot }
-import ./samples { at, duel, gripping, gripping_duel, loose, on_outer, told, walk_in }
+import ./samples {
+  at, duel, first_try, gripping, gripping_duel, loose, on_outer, straight_to, told, walk_in,
+}
 
 const nothing_comes = "No empty animal comes by while you stand at the end of your line."
 
@@ -42,6 +44,13 @@ test "a miss is rounded up to a centimeter, and only counts the ring that the pl
   expect standing_at(at(radius, 60), duel(60)) == words
 }
 
+test "in round 5 there's nothing to miss on a ring that has no animal" {
+  round = first_try(5)
+  expect round.rivals[0].mount.ring == :outer
+  expect told(round, straight_to(round, :inner, 90))
+    == "No empty animal comes by while you stand at the end of your line."
+}
+
 test "the nearer of two animals is named, and of equals the first listed" {
   (degrees, animal) = each((29, "Unicorn"), (30, "Unicorn"), (31, "Zebra"))
   var round = gripping_duel(60)
@@ -79,6 +88,16 @@ test "the poles are blamed after any kind of loss" {
   round = tripping(Round { ..duel(degrees), carousel }, arrival)
   expect told(round, walk_in(degrees, arrival))
     == "{words} Without the poles, you'd reach the Unicorn at {sooner}."
+}
+
+test "in round 4 the poles are blamed for a line that would win without them" {
+  round = first_try(4)
+  route = straight_to(round, :middle, 50)
+  player = Story.of(round, route).player
+  expect route.ticks() == 63 and in_seconds(player.walked) == "3.50s"
+  expect player.bumps.map(tick => in_seconds(tick)) == ["1.73s", "2.53s"]
+  expect told(round, route)
+    == "You miss the Zebra by 5.16 m. Without the poles, you'd reach the Zebra at 2.10s."
 }
 
 test "the poles aren't blamed for delaying a win" {

@@ -1,6 +1,10 @@
 import ./carousel { Fixture }
 import ./round { Rival }
-import ./samples { at, duel, gripping, gripping_duel, loose, on_outer, walk_in }
+import ./samples {
+  at, duel, first_try, game_in_round, gripping, gripping_duel, loose, on_outer, straight_to, told,
+  walk_in,
+}
+import ./story { Story, in_seconds }
 
 fn seats(ride: Ride) -> List<Seat?> { ride.last().walkers.map(walker => walker.seat) }
 
@@ -131,4 +135,64 @@ test "an arc beside an animal is arriving at the end of a line, but not in its m
   expect Ride(gripping_duel(60), route).player_seat() == seat(0, 60)
   route.head_for(at(7000, 66), 150)
   expect Ride(gripping_duel(60), route).player_seat() == seat(0, 69)
+}
+
+// The rest are worked examples of who's carried, from carousel 7 unless another is named.
+
+test "in round 1 nobody is carried" {
+  round = first_try(1)
+  route = straight_to(round, :middle, 90)
+  expect told(round, route) == "You reach the Zebra at 3.73s, 0.77s before Otto."
+  expect Story.of(round, route).player.at(112) == at(5100, 90)
+}
+
+test "in round 2 the outer ring still brings an animal, and the inner ring doesn't" {
+  round = first_try(2)
+  expect told(round, straight_to(round, :outer, 90)).starts_with("You reach the Unicorn at 3.40s")
+
+  route = straight_to(round, :inner, 90)
+  player = Story.of(round, route).player
+  expect player.bumps.map(tick => in_seconds(tick)) == ["0.53s", "2.63s"]
+  expect in_seconds(player.walked) == "3.53s"
+  expect told(round, route) == "You miss the Zebra by 2.33 m."
+}
+
+test "in round 3 someone who stops on the inner lane keeps to their spot of it" {
+  round = first_try(3)
+  route = straight_to(round, :inner, 90)
+  player = Story.of(round, route).player
+  expect in_seconds(player.walked) == "2.13s" and player.at(64) == at(2900, 90)
+  expect player.at(94) == Spot { radius: 2900, angle: 1680 }
+  expect round.carousel.seen_from(:riding(:inner), player.at(94), 94)
+    == round.carousel.seen_from(:riding(:inner), player.at(64), 64)
+  expect told(round, route) == "You miss the Stag by 0.45 m."
+}
+
+test "in round 3 waiting on the middle lane gets no nearer, but walking back along it does" {
+  round = first_try(3)
+  var route = straight_to(round, :middle, 90)
+  expect route.ticks() == 42 and told(round, route) == "You miss the Unicorn by 1.89 m."
+
+  for _ in 0..5 { route.pause(6, round.carousel, round.music) }
+  expect route.ticks() == 72 and route.tip() == Spot { radius: 5100, angle: 13_290 }
+  expect told(round, route) == "You miss the Unicorn by 1.89 m."
+
+  route.head_for(at(5100, 120), round.music)
+  expect route.ticks() == 72 + 11
+  expect told(round, route) == "You reach the Unicorn at 2.77s, 1.10s before Zita."
+}
+
+test "on carousel 17 a robbed rival is carried along, and so can't rob another" {
+  var game = game_in_round(2, carousel: 17)
+  round = game.deal.round
+  story = Story.of(round, game.deal.perfect_dash)
+  expect told(round, game.deal.perfect_dash).starts_with("You reach the Unicorn at 3.57s")
+
+  stag = round.rivals.find_where(rival => rival.character == :felix) else panic("Felix is in")
+  expect story.rider_of(stag, round) == ("Felix", 167)
+  unicorn = round.carousel.place(round.rivals[0].mount, round.music)
+  expect story.rivals[0].at(round.music).distance_to(unicorn) < 100
+
+  game.settle(game.deal.perfect_dash)
+  expect game.wins[1].left_standing == :zita
 }

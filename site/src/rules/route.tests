@@ -1,4 +1,4 @@
-import ./samples { at, gripping, loose }
+import ./samples { at, first_try, gripping, loose }
 
 test "a line is walked at three meters a second" {
   var route = Route(at(9000, 90))
@@ -64,6 +64,14 @@ test "a pause on a gripping ring is an arc, which may outrun a stride, and can b
   expect route.step_near(at(4050, 99), 300) == 3
   route.cut_to(3)
   expect route.tip() == at(4000, 99) and route.is_at_tip(0)
+}
+
+test "a Wait on a border goes with the ring inside it, and one on the boardwalk goes nowhere" {
+  (number, radius, angle) = each((2, 4000, 9000 - 1404), (2, 4001, 9000), (5, 9300, 9000))
+  round = first_try(number)
+  var route = Route(at(radius, 90))
+  route.pause(6, round.carousel, round.music)
+  expect route.ticks() == 6 and route.tip() == Spot { radius, angle }
 }
 
 test "steering goes on the way that an arc was heading" {

@@ -61,6 +61,9 @@ pub fn game_in_round(number: Int, carousel: Int = 7) -> Game {
   game
 }
 
+// A round of carousel 7, as it's dealt in such a game.
+pub fn first_try(number: Int) -> Round { game_in_round(number).deal.round }
+
 // What a player can do to a line. An ambush heads for the end of a rival's line, where seats are
 // fought over.
 pub type Move = head_for(Ring, Angle) | ambush(rival: u8) | steer(i8) | wait(u8) | back_up(u8)
