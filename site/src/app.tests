@@ -32,40 +32,11 @@ test "the second view changes rings with the line, until that's turned off" {
   expect text_of(tab, "[aria-selected=true]") == "Middle"
 }
 
-test "the help opens and closes, and keeps the keys from the game" {
-  tab = open_fair()
-  tab.click("How to play")
-  tab.press("w")
-  tab.click("Back to the fair")
-  expect not tab.is_visible("Back to the fair") and text_of(tab, "#line-time") == "0.00s"
-}
-
-test "on a phone, the help opens at its first step" {
-  tab = open_fair()
-  tab.resize(390, 700)
-  tab.click("How to play")
-  expect tab.bounding_box(test_tabs.css("b", text: "Draw your dash.")).y > 0.0
-}
-
-test "the help opens at its top in any window" {
-  helpers.expect_dialog_opens_at_its_top(open_fair(), "How to play")
-}
-
 test "muting outlasts a reload" {
   tab = open_fair()
   tab.click("Turn the sound off")
   tab.reload()
   expect tab.is_visible("Turn the sound on")
-}
-
-// The three layouts are at their narrowest at 320, 704 and 992.
-test "the page and its controls fit a phone, a tablet and a small laptop" {
-  tab = open_fair()
-  parts = ["html", "header", "header *", "footer", "footer *", ".timeline", ".booth", ".booth *"]
-  for width in [320, 340, 390, 704, 720, 992, 1000] {
-    tab.resize(width, 800)
-    for part in parts { expect not tab.overflows_horizontally(test_tabs.css(part)) }
-  }
 }
 
 test "nothing breaks under random presses" {

@@ -10,7 +10,6 @@ test "five perfect dashes win the game, and the best score is kept" {
   var game = Game(helpers.seed)
   for _ in 1..=5 { dash_through(tab, edit game) }
 
-  helpers.expect_dialog_opens_at_its_top(tab, "See your scorecard")
   tab.click("See your scorecard")
   expect tab.is_visible("The last one riding!")
   expect text_of(tab, "#total") == "2,000 points on carousel no. 12. Your best is 2,000."
@@ -20,10 +19,6 @@ test "five perfect dashes win the game, and the best score is kept" {
   }
 
   expect tab.count(css("tbody tr")) == 5
-  tab.resize(390, 800)
-  card = tab.bounding_box(css("dialog"))
-  points = tab.bounding_box(css("th", text: "Points"))
-  expect points.x + points.width < card.x + card.width
 
   tab.click("Copy a challenge")
   copied = tab.copied() else ""

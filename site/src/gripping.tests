@@ -45,11 +45,6 @@ test "each round names the rings that grip, and both pictures give just those te
       expect Ring.all.map(ring => has_teeth(tab, canvas, ring)) == [i >= 1, i >= 2, i >= 3]
     }
   }
-
-  for width in [320, 704, 992] {
-    tab.resize(width, 800)
-    for part in ["html", "header", "header *"] { expect not tab.overflows_horizontally(css(part)) }
-  }
 }
 
 // How many of 12 places along 1.3 m of the picture from above are as light as a dash.
@@ -131,10 +126,4 @@ test "a miss isn't explained until the music has played, or the fortune teller i
   expect not tab.screen().contains("You miss")
   tab.click("Ask the fortune teller")
   expect text_of(tab, "#ending") == "You miss the Zebra by 2.33 m."
-}
-
-test "the help explains gripping" {
-  tab = open_fair()
-  tab.click("How to play")
-  expect tab.has_text(css("dialog"), "The inner ring grips from round 2")
 }

@@ -118,17 +118,3 @@ pub fn open_round(number: Int) -> BrowserTab {
 
   tab
 }
-
-// Opens a dialog in windows of several shapes, and closes it again.
-pub fn expect_dialog_opens_at_its_top(tab: BrowserTab, button: Str) {
-  for (width, height) in [(320, 568), (390, 700), (740, 320), (1000, 480), (1280, 800)] {
-    tab.resize(width, height)
-    tab.click(button)
-    wait(1s)
-    frame = tab.bounding_box(css("dialog"))
-    title = tab.bounding_box(css("dialog h2"))
-    expect 0.0 <= frame.y <= title.y and title.y + title.height <= frame.y + frame.height
-    tab.press("escape")
-    wait(1s)
-  }
-}

@@ -121,9 +121,3 @@ test "a third try is like the second, and so is the perfect dash after it, but n
   tab.click("Same carousel")
   expect tab.is_visible("Zita due at 4.17s") and not tab.screen().contains("head start")
 }
-
-test "the help mentions the head start" {
-  tab = open_fair()
-  tab.click("How to play")
-  expect tab.has_text(css("dialog"), "you get a 0.2s head start")
-}

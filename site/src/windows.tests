@@ -1,7 +1,10 @@
-// The page in windows of many sizes. These all open carousel 7.
+// The page and its dialogs in windows of many sizes.
 import random
 import test_tabs { BrowserTab, css, wait }
-import ./helpers { color_at, draw, open_fair, pixel, play_music, players_hat, text_of }
+import ./helpers {
+  color_at, dash_through, draw, open_fair, open_round, pixel, play_music, players_hat, text_of,
+}
+import ./rules/game { Game }
 import ./rules/samples { at }
 import ./rules/spot { Spot }
 
@@ -64,6 +67,27 @@ test "the pictures stay whole as the window is resized and zoomed" {
     expect_whole_carousels(tab)
     expect_press_lands(tab)
     tab.click("Clear")
+  }
+}
+
+// The phone's, the tablet's and the laptop's layouts are at their narrowest at 320, 704 and 992.
+// The fourth layout is the low one, which no window of this height gets.
+test "the page and its controls fit a phone, a tablet and a small laptop" {
+  tab = open_fair()
+  parts = ["html", "header", "header *", "footer", "footer *", ".timeline", ".booth", ".booth *"]
+  for width in [320, 340, 390, 704, 720, 992, 1000] {
+    tab.resize(width, 800)
+    for part in parts { expect not tab.overflows_horizontally(css(part)) }
+  }
+}
+
+test "the marquee fits when it names all three rings as gripping" {
+  set_time_limit(4m)
+  tab = open_round(5)
+  expect text_of(tab, "#grip") == "The inner, middle and outer rings grip."
+  for width in [320, 704, 992] {
+    tab.resize(width, 800)
+    for part in ["html", "header", "header *"] { expect not tab.overflows_horizontally(css(part)) }
   }
 }
 
@@ -157,4 +181,43 @@ test "upright windows, and wide ones that have room, keep their layouts" {
     tab.resize(width, height)
     expect tab.bounding_box(css("#above")).width == across
   }
+}
+
+// Opens a dialog in windows of several shapes, and closes it again.
+fn expect_dialog_opens_at_its_top(tab: BrowserTab, button: Str) {
+  for (width, height) in [(320, 568), (390, 700), (740, 320), (1000, 480), (1280, 800)] {
+    tab.resize(width, height)
+    tab.click(button)
+    wait(1s)
+    frame = tab.bounding_box(css("dialog"))
+    title = tab.bounding_box(css("dialog h2"))
+    expect 0.0 <= frame.y <= title.y and title.y + title.height <= frame.y + frame.height
+    tab.press("escape")
+    wait(1s)
+  }
+}
+
+test "the help opens at its top in any window" {
+  expect_dialog_opens_at_its_top(open_fair(), "How to play")
+}
+
+test "on a phone, the help opens at its first step" {
+  tab = open_fair()
+  tab.resize(390, 700)
+  tab.click("How to play")
+  expect tab.bounding_box(css("b", text: "Draw your dash.")).y > 0.0
+}
+
+test "a full scorecard opens at its top in any window, and its points fit a phone" {
+  set_time_limit(4m)
+  tab = open_fair()
+  var game = Game(helpers.seed)
+  for _ in 1..=5 { dash_through(tab, edit game) }
+
+  expect_dialog_opens_at_its_top(tab, "See your scorecard")
+  tab.click("See your scorecard")
+  tab.resize(390, 800)
+  card = tab.bounding_box(css("dialog"))
+  points = tab.bounding_box(css("th", text: "Points"))
+  expect points.x + points.width < card.x + card.width
 }
