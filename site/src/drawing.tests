@@ -1,5 +1,8 @@
+// Drawing and changing a line, by mouse, finger and keyboard.
 import test_tabs { css }
-import ./helpers { color_at, draw, line_cream, open_fair, pixel, point_at, text_of }
+import ./helpers {
+  color_at, draw, first_deal, line_cream, open_fair, pixel, play_music, point_at, text_of, trace,
+}
 import ./rules/samples { at }
 
 with test_tabs
@@ -87,6 +90,24 @@ test "a line can't outlast the music" {
     tab.press(key)
     expect text_of(tab, "#line-time") == text_of(tab, "#music")
   }
+}
+
+test "drawing goes back to the still picture" {
+  tab = open_fair()
+  tab.type("Time", "42")
+  draw(tab, [at(3250, 90)])
+  expect text_of(tab, "#clock") == "0.00s"
+}
+
+test "the perfect dash can be drawn by hand" {
+  set_time_limit(120s)
+  tab = open_fair()
+  expect tab.is_disabled("Start the music")
+  trace(tab, first_deal().perfect_dash)
+  play_music(tab)
+  expect tab.is_visible("You have a seat!")
+  expect text_of(tab, ".receipt span") == "A seat | 3 brass rings"
+  expect text_of(tab, "#clock") == text_of(tab, "#music")
 }
 
 test "a round can be played by keyboard" {

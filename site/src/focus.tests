@@ -50,20 +50,6 @@ test "the perfect dash keeps the focus on its button, and gets it again after Ba
   expect tab.is_focused("Watch a perfect dash") and tab.is_visible("Left standing")
 }
 
-test "holding Enter down spends only one ticket" {
-  set_time_limit(2m)
-  tab = open_with_line()
-  tab.focus("Start the music")
-  if each(false, true) { tab.key_down("shift") }
-  tab.key_down("enter")
-  for _ in 0..30 {
-    wait(1s)
-    tab.key_repeat("enter")
-  }
-
-  expect tab.name_of(css(".tickets")) == "2 left" and tab.is_visible("Try again")
-}
-
 test "a focus that's moved while the music plays stays where it was put" {
   set_time_limit(2m)
   tab = open_with_line()

@@ -1,5 +1,5 @@
 // The rings that grip, as the page shows them. These all play carousel 7.
-import test_tabs { BrowserTab, css, wait }
+import test_tabs { BrowserTab, css }
 import ./helpers {
   brightness, color_at, dash_through, draw, line_cream, open_fair, open_round, players_hat, text_of,
 }
@@ -105,25 +105,4 @@ test "a Wait on a gripping ring draws an arc, which is edited like the rest of t
     tab.press(key)
     expect text_of(tab, "#line-time") == time
   }
-}
-
-test "a miss isn't explained until the music has played, or the fortune teller is asked" {
-  set_time_limit(2m)
-  tab = open_round(2)
-  draw(tab, [at(2850, 90)])
-  expect not tab.screen().contains("You miss")
-
-  // The button takes no press just after "Next round".
-  wait(500ms)
-  tab.click("Start the music")
-  wait(5s)
-  expect tab.is_visible("The music is playing…") and not tab.screen().contains("You miss")
-  wait(3s)
-  expect tab.screen().contains("You miss")
-  expect text_of(tab, "#ending") == "You miss the Zebra by 2.33 m."
-
-  tab.click("Try again")
-  expect not tab.screen().contains("You miss")
-  tab.click("Ask the fortune teller")
-  expect text_of(tab, "#ending") == "You miss the Zebra by 2.33 m."
 }

@@ -1,7 +1,8 @@
-// No claim says what's painted, so these read the animals and their riders back from both canvases.
+// No claim says what's painted, so these read it back from both canvases.
 import test_tabs { BrowserTab, css, wait }
 import ./helpers {
-  brightness, color_at, draw, first_deal, open_fair, play_music, players_hat, text_of, trace,
+  brightness, color_at, draw, first_deal, line_cream, open_fair, pixel, play_music, players_hat,
+  pole_red, text_of, trace,
 }
 import ./rules/carousel { Fixture, Ring }
 import ./rules/game { Game }
@@ -11,6 +12,66 @@ import ./rules/samples { at }
 import ./rules/spot { Point, Spot }
 
 with test_tabs
+
+test "the still picture shows each pole where it starts" {
+  tab = open_fair()
+  for pole in first_deal().round.poles { expect color_at(tab, "#above", pole.home) == pole_red }
+}
+
+test "each ring's view turns a step back by as far as that ring has gone" {
+  tab = open_fair()
+  draw(tab, [at(3250, 90)])
+  for (ring, tick) in [(Ring.outer, 20), (Ring.middle, 45), (Ring.inner, 60)] {
+    tab.click(ring.title)
+    speed = first_deal().round.carousel.speed(ring)
+    step = at(9300 - 100 * tick, 90)
+    expect color_at(tab, "#above", step) == line_cream
+    expect color_at(tab, "#riding", step, turn: -speed * tick) == line_cream
+    expect color_at(tab, "#riding", step) != line_cream
+  }
+}
+
+test "each rival's bent line ends on their animal, and they walk it in both views" {
+  tab = open_fair()
+  round = first_deal().round
+  for rival in round.rivals {
+    tab.click(rival.mount.ring.title)
+    tab.type("Time", "0")
+    expect color_at(tab, "#riding", rival.mount.home) == "#1a0f24"
+
+    tab.type("Time", "12")
+    turn = -round.carousel.speed(rival.mount.ring) * 12
+    expect color_at(tab, "#above", rival.route.spots[12]) == rival.character.color
+    expect color_at(tab, "#riding", rival.route.spots[12], turn: turn) == rival.character.color
+  }
+}
+
+test "the slider shows the same moment in both views" {
+  tab = open_fair()
+  round = first_deal().round
+  draw(tab, [at(3250, 90)])
+  tab.click("Middle")
+  tab.type("Time", "42")
+  expect text_of(tab, "#clock") == "1.40s"
+  expect color_at(tab, "#above", at(5100, 90)) == players_hat
+  expect color_at(tab, "#riding", at(5100, 90), turn: -round.carousel.middle * 42) == players_hat
+
+  // The player is painted over the poles, so move them out of the way.
+  tab.click("Clear")
+  tab.type("Time", "42")
+  pole = round.poles.first_where(it => it.ring == :middle) else panic("every ring has a pole")
+  expect color_at(tab, "#above", pole.home, turn: round.carousel.middle * 42) == pole_red
+  expect color_at(tab, "#riding", pole.home) == pole_red
+}
+
+test "the second view changes rings with the line, until that's turned off" {
+  tab = open_fair()
+  draw(tab, [at(5000, 90)])
+  expect text_of(tab, "[aria-selected=true]") == "Middle"
+  tab.click("Change rings as I draw")
+  draw(tab, [at(3000, 90)])
+  expect text_of(tab, "[aria-selected=true]") == "Middle"
+}
 
 // A spot on an animal in the still picture, by how far it is ahead of its middle and above it.
 fn on_animal(mount: Fixture, ahead: Int, above: Int) -> Spot {
@@ -85,6 +146,40 @@ test "an animal's ghost is where the animal will be at the line's tip" {
   expect brightness(tab, "#above", saddle) < 100
   draw(tab, [at(3250, 90)])
   expect brightness(tab, "#above", saddle) > 180
+}
+
+test "a brass ring's ghost is where the ring will be at the line's tip" {
+  tab = open_fair()
+  round = first_deal().round
+  center = round.brass[0].home.turned(round.carousel.speed(round.brass[0].ring) * 60)
+  (x, y) = pixel(tab, "#above", (center.point() + Point { x: 310.0 }).spot())
+  expect tab.color_at(css("#above"), x, y).g < 120
+  draw(tab, [at(3250, 90)])
+
+  // A ghost is gold, with a little of the boards showing through.
+  ghost = tab.color_at(css("#above"), x, y)
+  expect ghost.r > 225 and ghost.g > 175 and ghost.b < 80
+}
+
+const brass_gold = "#ffc93c"
+
+// The first brass ring's right side, which has no glint on it.
+fn brass_color(tab: BrowserTab, tick: Int) -> Text {
+  round = first_deal().round
+  center = round.brass[0].home.turned(round.carousel.speed(round.brass[0].ring) * tick)
+  tab.type("Time", "{tick}")
+  color_at(tab, "#above", (center.point() + Point { x: 310.0 }).spot())
+}
+
+test "a brass ring is there until it's grabbed" {
+  set_time_limit(120s)
+  tab = open_fair()
+  music = first_deal().round.music
+  expect brass_color(tab, music) == brass_gold
+  trace(tab, first_deal().perfect_dash)
+  play_music(tab)
+  expect brass_color(tab, 5) == brass_gold
+  expect brass_color(tab, music) != brass_gold
 }
 
 test "the two pictures keep in step while the music plays" {

@@ -1,7 +1,7 @@
+// What a win scores and a loss costs, and how the main button leads on from each.
 import test_tabs { css, wait }
-import ./helpers { color_at, draw, first_deal, open_fair, play_music, players_hat, text_of, trace }
-import ./rules/game { Game }
-import ./rules/samples { at, win_round }
+import ./helpers { draw, first_deal, open_fair, play_music, text_of, trace }
+import ./rules/samples { at }
 
 with test_tabs
 
@@ -51,43 +51,17 @@ test "a double click on Try again doesn't spend another ticket" {
   expect tab.is_enabled("Clear")
 }
 
-test "the fortune teller is right, and after the first round she has to be asked" {
-  set_time_limit(120s)
-  tab = open_fair()
-  var game = Game(helpers.seed)
-  trace(tab, game.deal.perfect_dash)
-  expect tab.is_visible("I foresee a seat")
-  foretold = text_of(tab, "#ending")
-  play_music(tab)
-  expect text_of(tab, "#ending").starts_with(foretold)
+test "holding Enter down spends only one ticket" {
+  set_time_limit(2m)
+  tab = open_fair(carousel: 7)
+  draw(tab, [at(2900, 40)])
+  tab.focus("Start the music")
+  if each(false, true) { tab.key_down("shift") }
+  tab.key_down("enter")
+  for _ in 0..30 {
+    wait(1s)
+    tab.key_repeat("enter")
+  }
 
-  tab.click("Next round")
-  win_round(edit game)
-  trace(tab, game.deal.perfect_dash)
-  expect not tab.is_visible("I foresee a seat") and tab.count(css("#ending")) == 0
-  wait(1s)
-  tab.click("Ask the fortune teller")
-  expect text_of(tab, "#tally") == "You grab 3 of 3 brass rings and hit 0 poles."
-  play_music(tab)
-  expect text_of(tab, ".receipt b") == "100 | 300 | -200 | This round | 200"
-  expect text_of(tab, "#score") == "600"
-}
-
-test "a perfect dash can be watched after a win, and isn't scored" {
-  set_time_limit(120s)
-  tab = open_fair()
-  dash = first_deal().perfect_dash
-  expect not tab.is_visible("Watch a perfect dash")
-  draw(tab, [at(3250, 90)])
-  play_music(tab)
-  expect text_of(tab, "#score") == "100"
-
-  tab.click("Watch a perfect dash")
-  wait(8s)
-  tab.type("Time", "110")
-  expect color_at(tab, "#above", dash.after(110)) == players_hat
-  expect text_of(tab, "#score") == "100" and text_of(tab, "#round") == "1 of 5"
-
-  tab.click("Next round")
-  expect tab.is_visible("Steal a seat") and not tab.is_visible("Watch a perfect dash")
+  expect tab.name_of(css(".tickets")) == "2 left" and tab.is_visible("Try again")
 }

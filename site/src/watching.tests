@@ -1,7 +1,9 @@
-// Watching the perfect dash, and coming back from it. These all play carousel 7.
+// Watching the perfect dash, and coming back from it.
 import random
 import test_tabs { BoundingBox, BrowserTab, css, wait }
-import ./helpers { color_at, draw, lose_game, open_fair, play_music, text_of }
+import ./helpers {
+  color_at, draw, first_deal, lose_game, open_fair, play_music, players_hat, text_of,
+}
 import ./rules/carousel { Ring }
 import ./rules/samples { at }
 
@@ -9,12 +11,32 @@ with test_tabs
 
 fn heading(tab: BrowserTab) -> Text { text_of(tab, ".above header p") }
 
+// The times are those of carousel 7's first round.
 fn watch(tab: BrowserTab) {
   tab.click("Watch a perfect dash")
   expect heading(tab) == "This dash takes 4.70s" and not tab.is_visible("Back to your run")
   wait(8s)
   expect heading(tab) == "This dash takes 4.70s"
   expect text_of(tab, ".seats li").contains("Pegasus You sat at 4.70s")
+}
+
+test "a perfect dash can be watched after a win, and isn't scored" {
+  set_time_limit(120s)
+  tab = open_fair()
+  dash = first_deal().perfect_dash
+  expect not tab.is_visible("Watch a perfect dash")
+  draw(tab, [at(3250, 90)])
+  play_music(tab)
+  expect text_of(tab, "#score") == "100"
+
+  tab.click("Watch a perfect dash")
+  wait(8s)
+  tab.type("Time", "110")
+  expect color_at(tab, "#above", dash.after(110)) == players_hat
+  expect text_of(tab, "#score") == "100" and text_of(tab, "#round") == "1 of 5"
+
+  tab.click("Next round")
+  expect tab.is_visible("Steal a seat") and not tab.is_visible("Watch a perfect dash")
 }
 
 test "a winner can go to and fro between the dash and their run, and on from either" {

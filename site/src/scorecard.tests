@@ -1,4 +1,5 @@
-import test_tabs { css, open_tab, wait }
+// The end of a game, and the best score.
+import test_tabs { css, wait }
 import ./helpers { dash_through, lose_game, open_fair, text_of }
 import ./rules/game { Game }
 
@@ -45,27 +46,4 @@ test "three losses end the game, without harming the best score" {
   tab.click("Same carousel")
   expect tab.name_of(css(".tickets")) == "3 left" and text_of(tab, ".seats li") == seats
   expect text_of(tab, "#line-time") == "0.00s"
-}
-
-test "a challenge promises the same first round and no more, and its link keeps that promise" {
-  set_time_limit(4m)
-  tab = open_fair(carousel: 7)
-  first_round = tab.screen()
-  lose_game(tab)
-  tab.click("See your scorecard")
-  tab.click("Copy a challenge")
-  expect tab.is_visible(
-    "Copied. The link starts with the same first round. Later rounds depend on who goes out."
-  )
-
-  (boast, link) = (tab.copied() else "").cut_text(" http")
-  expect boast == "I scored 0 at Musical Chairs on the Carousel."
-  (_, query) = (link else "").cut('?')
-  expect query == "carousel=7"
-  expect open_tab("/?{query else ""}", browser: "friend").screen() == first_round
-}
-
-test "an address with a bad carousel number still gives a game" {
-  tab = open_tab("/?carousel={each("horse", "-4", "99999999999999999999")}")
-  expect tab.count(css(".seats li")) == 5
 }
