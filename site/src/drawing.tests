@@ -1,7 +1,8 @@
 // Drawing and changing a line, by mouse, finger and keyboard.
 import test_tabs { css }
 import ./helpers {
-  color_at, draw, first_deal, line_cream, open_fair, pixel, play_music, point_at, text_of, trace,
+  color_at, draw, first_deal, laptop, line_cream, open_fair, pixel, play_music, point_at, text_of,
+  trace,
 }
 import ./rules/samples { at }
 
@@ -127,4 +128,21 @@ test "a round can be played by keyboard" {
   tab.press("g")
   tab.press("c")
   expect tab.is_visible("The music is playing…") and text_of(tab, "#line-time") == "1.30s"
+}
+
+test "the arrow keys do nothing while a line heads straight into the fence, until it's backed up" {
+  tab = open_fair(carousel: 7, window: laptop)
+  draw(tab, [at(7300, 40)])
+  draw(tab, [at(10_100, 40)])
+  expect text_of(tab, "#line-time") == "3.17s"
+  tab.focus(css("#above"))
+  for key in ["left", "right", "up"] {
+    tab.press(key)
+    expect text_of(tab, "#line-time") == "3.17s"
+  }
+
+  for (key, time) in [("down", "3.07s"), ("left", "3.17s")] {
+    tab.press(key)
+    expect text_of(tab, "#line-time") == time
+  }
 }

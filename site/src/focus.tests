@@ -1,6 +1,6 @@
 // Where the keyboard's focus is as the music starts and stops. These all play carousel 7.
 import test_tabs { BrowserTab, css, wait }
-import ./helpers { draw, lose_game, open_fair, open_round, text_of }
+import ./helpers { draw, lose_game, losing_tip, open_fair, open_round, text_of }
 import ./rules/samples { at }
 
 with test_tabs
@@ -90,7 +90,7 @@ test "whichever control has the focus keeps it through music that G starts" {
 test "a control that's switched off keeps the focus, and does nothing" {
   set_time_limit(4m)
   tab = open_round(2)
-  draw(tab, [at(9300, 80)])
+  draw(tab, [losing_tip])
   wait(1s)
   tab.press_in("Ask the fortune teller", "g")
   for control in ["Ask the fortune teller", "Wait 0.2s", "Undo", "Clear", "Time"] {

@@ -11,6 +11,11 @@ import ./rules/spot { Spot }
 // On this carousel, a line that goes straight in meets no pole, which would delay it.
 pub const seed = 12
 
+pub const laptop = (1366, 768)
+
+// A line to this spot stays on the boardwalk, out of any animal's reach.
+pub const losing_tip = Spot { radius: 9300, angle: 8000 }
+
 // The window has its size before the page loads.
 pub fn open_fair(
   carousel: Int = seed,
@@ -68,6 +73,9 @@ pub fn draw(tab: BrowserTab, spots: [Spot]) {
 
 pub fn text_of(tab: BrowserTab, selector: Str) -> Text { tab.texts(css(selector)).join(" | ") }
 
+// What the list of seats says beside each animal, as in "Zita due at 4.17s | Otto due at 4.50s".
+pub fn seat_times(tab: BrowserTab) -> Text { text_of(tab, ".seats span") }
+
 // The timeline has a pin at each of these ticks: the rivals' in their order, and then the player's.
 pub fn expect_pins_at(tab: BrowserTab, ticks: [Int], music: Int) {
   track = tab.bounding_box(css(".pins.below"))
@@ -92,9 +100,15 @@ pub fn play_music(tab: BrowserTab) {
   wait(8s)
 }
 
+// Draws a line by one click, and runs it.
+pub fn play_to(tab: BrowserTab, tip: Spot) {
+  draw(tab, [tip])
+  play_music(tab)
+}
+
 // Spends all three tickets on a line along the boardwalk.
 pub fn lose_game(tab: BrowserTab) {
-  draw(tab, [Spot { radius: 9300, angle: 8000 }])
+  draw(tab, [losing_tip])
   for attempt in 0..3 {
     if attempt > 0 { tab.click("Try again") }
     play_music(tab)

@@ -1,7 +1,8 @@
-// A retry, as the page shows it. These all play carousel 7.
-import test_tabs { BrowserTab, css, wait }
+// A retry, as the page shows it.
+import test_tabs { css, wait }
 import ./helpers {
-  color_at, draw, expect_pins_at, open_fair, open_round, play_music, players_hat, text_of, trace,
+  color_at, draw, expect_pins_at, laptop, losing_tip, open_fair, open_round, play_music, play_to,
+  players_hat, seat_times, text_of, trace,
 }
 import ./rules/game { Game }
 import ./rules/samples { at, straight_to }
@@ -11,16 +12,14 @@ with test_tabs
 const notice = "You have a 0.2s head start."
 const promise = "You lose a ticket. Next try, you get a 0.2s head start."
 
-fn lose_round_one(tab: BrowserTab) {
-  draw(tab, [at(2900, 40)])
-  play_music(tab)
-}
+// On carousel 7, a line to this spot loses a first try and wins a second.
+const near_miss = at(2900, 40)
 
 test "a near miss is promised a head start, and then wins by it" {
   set_time_limit(2m)
   tab = open_fair(carousel: 7)
   expect not tab.screen().contains("head start")
-  lose_round_one(tab)
+  play_to(tab, near_miss)
   expect tab.texts(css(".barker p")) == [
     "You reach the Unicorn at 4.30s, 0.13s after Zita.",
     "You grab 0 of 3 brass rings and hit 0 poles.",
@@ -30,7 +29,7 @@ test "a near miss is promised a head start, and then wins by it" {
 
   tab.click("Try again")
   expect tab.is_visible(notice) and text_of(tab, "#line-time") == "2.57s"
-  expect text_of(tab, ".seats span")
+  expect seat_times(tab)
     == "Zita due at 4.37s | Otto due at 4.70s | Mabel due at 5.37s | Felix due at 5.83s | Bruno due at 6.50s"
   for button in ["Clear", "Undo"] {
     tab.click(button)
@@ -48,7 +47,7 @@ test "the pictures and the pins go by the rivals' new times" {
   set_time_limit(2m)
   tab = open_fair(carousel: 7)
   first = Game(7).deal.round
-  lose_round_one(tab)
+  play_to(tab, near_miss)
   tab.click("Try again")
   expect_pins_at(tab, [131, 141, 161, 175, 195, 77], first.music)
 
@@ -79,7 +78,7 @@ test "the pictures and the pins go by the rivals' new times" {
 test "the next round starts level, and its own retry is foretold and scored by the new times" {
   set_time_limit(4m)
   tab = open_fair(carousel: 7)
-  lose_round_one(tab)
+  play_to(tab, near_miss)
   tab.click("Try again")
   tab.click("Clear")
   trace(tab, Game(7).deal.perfect_dash)
@@ -88,7 +87,7 @@ test "the next round starts level, and its own retry is foretold and scored by t
 
   tab.click("Next round")
   expect not tab.screen().contains("head start")
-  expect text_of(tab, ".seats span")
+  expect seat_times(tab)
     == "Zita due at 4.17s | Otto due at 4.77s | Felix due at 5.57s | Bruno due at 6.03s"
 
   draw(tab, [at(7300, 70)])
@@ -120,4 +119,29 @@ test "a third try is like the second, and so is the perfect dash after it, but n
   tab.click("See your scorecard")
   tab.click("Same carousel")
   expect tab.is_visible("Zita due at 4.17s") and not tab.screen().contains("head start")
+}
+
+test "a rival who can't be on time is later still, and the longer music lasts to the game's end" {
+  set_time_limit(4m)
+  tab = open_fair(carousel: 17_010, window: laptop)
+  for tip in [at(5100, 20), at(7300, 195), at(5100, 215), at(2900, 145)] {
+    play_to(tab, tip)
+    tab.click("Next round")
+  }
+
+  expect text_of(tab, "#score") == "1,170"
+  expect seat_times(tab) == "Otto due at 4.07s" and text_of(tab, "#music") == "5.00s"
+  play_to(tab, losing_tip)
+  for _ in 0..2 {
+    tab.click("Try again")
+    expect tab.is_visible(notice)
+    expect seat_times(tab) == "Otto due at 6.17s" and text_of(tab, "#music") == "7.00s"
+    play_music(tab)
+  }
+
+  tab.click("Watch a perfect dash")
+  expect text_of(tab, ".above header p") == "This dash takes 3.67s"
+  wait(8s)
+  tab.click("Back to your run")
+  expect text_of(tab, "#clock") == "7.00s" and seat_times(tab) == "Otto sat at 6.17s"
 }

@@ -1,6 +1,6 @@
 // What a win scores and a loss costs, and how the main button leads on from each.
 import test_tabs { css, wait }
-import ./helpers { draw, first_deal, open_fair, play_music, text_of, trace }
+import ./helpers { draw, first_deal, laptop, open_fair, play_music, seat_times, text_of, trace }
 import ./rules/samples { at }
 
 with test_tabs
@@ -25,6 +25,22 @@ test "a win is scored, and the next round has a seat fewer and a fresh line" {
   tab.double_click("Next round")
   expect text_of(tab, "#round") == "2 of 5" and tab.count(css(".seats li")) == 4
   expect text_of(tab, "#line-time") == "0.00s" and tab.is_disabled("Undo")
+}
+
+test "a rival who's robbed may take another's seat, and then that one is out" {
+  set_time_limit(2m)
+  tab = open_fair(carousel: 11, window: laptop)
+  draw(tab, [at(2900, 40)])
+  expect text_of(tab, "#line-time") == "2.57s"
+  play_music(tab)
+  expect text_of(tab, "#ending")
+    == "You reach the Unicorn at 2.57s, 1.40s before Zita. Felix is out."
+  expect text_of(tab, "#score") == "100"
+    and tab.texts(css(".seats li")).has("Stag Zita sat at 5.17s")
+
+  tab.click("Next round")
+  expect seat_times(tab)
+    == "Zita due at 4.03s | Otto due at 4.60s | Mabel due at 5.00s | Bruno due at 6.40s"
 }
 
 test "a loss costs a ticket, and keeps the line so that it can be mended" {
@@ -64,4 +80,17 @@ test "holding Enter down spends only one ticket" {
   }
 
   expect tab.name_of(css(".tickets")) == "2 left" and tab.is_visible("Try again")
+}
+
+test "holding G down spends only one ticket" {
+  set_time_limit(2m)
+  tab = open_fair(carousel: 7, window: laptop)
+  draw(tab, [at(2900, 40)])
+  tab.key_down("g")
+  for _ in 0..30 {
+    wait(1s)
+    tab.key_repeat("g")
+  }
+
+  expect tab.name_of(css(".tickets")) == "2 left" and text_of(tab, ".go") == "Try again"
 }

@@ -1,7 +1,8 @@
 // The end of a game, and the best score.
 import test_tabs { css, wait }
-import ./helpers { dash_through, lose_game, open_fair, text_of }
+import ./helpers { dash_through, laptop, lose_game, open_fair, play_to, text_of }
 import ./rules/game { Game }
+import ./rules/samples { at }
 
 with test_tabs
 
@@ -46,4 +47,16 @@ test "three losses end the game, without harming the best score" {
   tab.click("Same carousel")
   expect tab.name_of(css(".tickets")) == "3 left" and text_of(tab, ".seats li") == seats
   expect text_of(tab, "#line-time") == "0.00s"
+}
+
+test "a game that's lost in round 2 has a row for round 1, which names the rival who went out" {
+  set_time_limit(4m)
+  tab = open_fair(carousel: 11, window: laptop)
+  play_to(tab, at(2900, 40))
+  tab.click("Next round")
+  lose_game(tab)
+  tab.click("See your scorecard")
+  expect tab.is_visible("Out of tickets")
+  expect text_of(tab, "#total") == "100 points on carousel no. 11. Your best is 100."
+  expect tab.texts(css("tbody tr")) == ["1 Unicorn Felix 0 of 3 100"]
 }
