@@ -12,14 +12,13 @@ import ./sketch
 pub var shows_scorecard = false
 
 // Once a round can't be tried again, the pictures can show the dash that it was built around.
-pub var shows_perfect_dash = false
 pub live can_show_perfect_dash = progress.current.stage == :won or progress.current.is_over()
-pub live can_go_back = @shows_perfect_dash and playback.phase == :finished
+pub live can_go_back = playback.showing == :perfect_dash(:stopped)
 
 // The ring that the second picture was riding when the player's own music stopped.
 var ring_at_the_end = lookout.ring
 
-pub live shown_line = if @shows_perfect_dash {
+pub live shown_line = if playback.showing is :perfect_dash(_) {
   progress.current.deal.perfect_dash
 } else {
   sketch.route
@@ -29,7 +28,7 @@ pub live shown_line = if @shows_perfect_dash {
 live undisturbed = Story.of(progress.round, Route(progress.round.start))
 
 pub live is_revealed =
-  playback.phase != :planning or (progress.current.is_foretold() and not sketch.is_blank)
+  playback.showing != :plan or (progress.current.is_foretold() and not sketch.is_blank)
 
 pub live story = if @is_revealed {
   Story.of(progress.round, @shown_line)
@@ -56,12 +55,12 @@ tested claim every step in 1..=sketch.route.ticks() {
   }
 }
 
-tested claim if playback.phase == :finished and not @shows_perfect_dash {
+tested claim if playback.showing == :own_run(:stopped) {
   progress.current.stage == if @story.player.seat is none { :lost } else { :won }
 }
 
 // The dash is only shown once the round has been counted, so it can't be counted in its place.
-tested claim if @shows_perfect_dash { progress.current.stage != :open }
+tested claim if playback.showing is :perfect_dash(_) { progress.current.stage != :open }
 
 // One button leads through the whole game. These are its label, and whether it can be pressed.
 pub live next_step = match progress.current.stage {
@@ -71,7 +70,7 @@ pub live next_step = match progress.current.stage {
   :lost => "Try again"
 }
 
-pub live can_go_on = playback.phase != :running and not sketch.is_blank
+pub live can_go_on = not playback.is_playing and not sketch.is_blank
 
 pub action go_on() {
   skip if running
@@ -79,8 +78,8 @@ pub action go_on() {
   if not @can_go_on { return }
   sketch.finish_stroke()
   organ.wake()
-  if playback.phase == :planning {
-    playback.start()
+  if playback.showing == :plan {
+    playback.show(:own_run(:playing))
   } else if progress.current.is_over() {
     @shows_scorecard = true
   } else {
@@ -94,25 +93,18 @@ pub action go_on() {
 fn leave_round() {
   was_won = progress.current.stage == :won
   progress.go_on()
-  back_to_planning()
+  playback.show(:plan)
   if was_won { sketch.start_over() }
 }
 
-fn back_to_planning() {
-  @shows_perfect_dash = false
-  playback.plan()
-}
-
 pub fn show_perfect_dash() {
-  if not @can_show_perfect_dash or playback.phase == :running { return }
-  @shows_perfect_dash = true
-  playback.start()
+  if not @can_show_perfect_dash or playback.is_playing { return }
+  playback.show(:perfect_dash(:playing))
 }
 
 pub fn back_to_own_run() {
   if not @can_go_back { return }
-  @shows_perfect_dash = false
-  playback.show(progress.round.music)
+  playback.show(:own_run(:stopped), from: progress.round.music)
   lookout.choose(@ring_at_the_end)
 }
 
@@ -121,21 +113,21 @@ pub fn close_scorecard() { @shows_scorecard = false }
 pub fn start_game(seed: Int) {
   close_scorecard()
   progress.start_game(seed)
-  back_to_planning()
+  playback.show(:plan)
   sketch.start_over()
 }
 
 task run_music {
-  run while playback.phase == :running
+  run while playback.is_playing
 
   var last_frame = await Window.next_frame()
   var unheard_tick = 0
-  while playback.phase == :running {
+  while playback.is_playing {
     now = await Window.next_frame()
 
     // A hidden tab gets no frames, so a long gap counts as a short one.
     playback.advance(min(now - last_frame, 250.0) / 1000.0, progress.round.music)
-    if playback.phase == :finished and not @shows_perfect_dash {
+    if playback.showing == :own_run(:stopped) {
       progress.settle(sketch.route)
       @ring_at_the_end = lookout.ring
     }

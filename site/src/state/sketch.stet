@@ -25,7 +25,7 @@ var history = undo.History<Route>.new()
 var stroke: Stroke? = none
 
 pub live is_blank = @route.ticks() == 0
-pub live can_draw = playback.phase == :planning
+pub live can_draw = playback.showing == :plan
 pub live can_extend = @can_draw and @route.ticks() < progress.round.music
 pub live can_undo = @can_draw and @history.can_undo()
 
@@ -119,6 +119,6 @@ pub fn undo_last() {
 
 // Drawing is always done on the still picture.
 fn show_tip() {
-  playback.show(0)
+  playback.seek(0)
   lookout.follow(@route.tip())
 }

@@ -3,6 +3,7 @@ import icons { Icon }
 import ../paint/camera { horizon }
 import ../rules/spot { Point, Spot }
 import ../rules/story { in_seconds }
+import ../state/playback
 import ../state/session
 import ../state/sketch
 import ./button { Button }
@@ -31,7 +32,7 @@ pub view AboveView() {
     <header>
       <h2>"From above"</h2>
       <p>
-        if session.shows_perfect_dash { "This dash takes " } else { "Your line takes " }
+        if playback.showing is :perfect_dash(_) { "This dash takes " } else { "Your line takes " }
         <b id="line-time">{in_seconds(session.shown_line.ticks())}</b>
       </p>
     </header>

@@ -11,13 +11,13 @@ import ./seats { Seats }
 
 live has_seat = session.story.player.seat is not none
 
-live headline = match playback.phase {
-  _ if session.shows_perfect_dash => "A perfect dash"
-  :planning if sketch.is_blank => "Steal a seat"
-  :planning if not session.is_revealed => "Aim for where it will be"
-  :planning => if @has_seat { "I foresee a seat" } else { "I foresee no seat" }
-  :running => "The music is playing…"
-  :finished => if @has_seat { "You have a seat!" } else { "Left standing" }
+live headline = match playback.showing {
+  :plan if sketch.is_blank => "Steal a seat"
+  :plan if not session.is_revealed => "Aim for where it will be"
+  :plan => if @has_seat { "I foresee a seat" } else { "I foresee no seat" }
+  :own_run(:playing) => "The music is playing…"
+  :own_run(:stopped) => if @has_seat { "You have a seat!" } else { "Left standing" }
+  :perfect_dash(_) => "A perfect dash"
 }
 
 fn go_back() {
@@ -36,11 +36,11 @@ pub view Booth() {
     </div>
     <div class="barker" role="status">
       <h2>{@headline}</h2>
-      match playback.phase {
-        _ if session.shows_perfect_dash => <PerfectDash/>
-        :planning => <Advice/>
-        :running => <SoFar/>
-        :finished => <Verdict/>
+      match playback.showing {
+        :plan => <Advice/>
+        :own_run(:playing) => <SoFar/>
+        :own_run(:stopped) => <Verdict/>
+        :perfect_dash(_) => <PerfectDash/>
       }
     </div>
     if session.can_show_perfect_dash {
@@ -48,7 +48,7 @@ pub view Booth() {
         <Button
           id="watch"
           class="small"
-          is_off={playback.phase == :running}
+          is_off={playback.is_playing}
           on.press={session.show_perfect_dash()}
         >
           <Icon name={icons.eye}/>"Watch a perfect dash"

@@ -24,9 +24,9 @@ pub view Timeline() {
         aria-valuetext={in_seconds(playback.tick)}
         min="0"
         max={progress.round.music}
-        aria-disabled={playback.phase == :running}
+        aria-disabled={playback.is_playing}
         value={playback.tick}
-        on.input={playback.show(value)}
+        on.input={playback.seek(value)}
       />
       <div class="pins below" aria-hidden="true">
         <Pin tick={session.story.player.walked} name="You" color="#fff6e0"/>
