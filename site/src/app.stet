@@ -3,7 +3,7 @@ import browser
 import widgets/toasts
 import widgets/tooltips
 import ./state/commands
-import ./state/session
+import ./state/dialogs
 import ./views/above { AboveView }
 import ./views/booth { Booth }
 import ./views/fit
@@ -20,8 +20,8 @@ view Page() {
     <RidingView/>
     <Timeline/>
     <Booth/>
-    if commands.shows_help { <Help on.close={commands.show_help(false)}/> }
-    if session.shows_scorecard { <Scorecard on.close={session.close_scorecard()}/> }
+    if dialogs.shows_help { <Help on.close={dialogs.show_help(false)}/> }
+    if dialogs.shows_scorecard { <Scorecard on.close={dialogs.show_scorecard(false)}/> }
     <toasts.ToastList/>
     <tooltips.Tooltips/>
   </main>

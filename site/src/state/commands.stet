@@ -1,5 +1,6 @@
 // The keyboard's shortcuts.
 import widgets/shortcuts
+import ./dialogs
 import ./lookout
 import ./session
 import ./sketch
@@ -18,9 +19,6 @@ pub live all = [
 ]
 
 var listener = shortcuts.Listener()
-pub var shows_help = false
-
-pub fn show_help(is_shown: Bool) { @shows_help = is_shown }
 
 pub fn press(key: KeyEvent) {
   chosen = @listener.press(key, @all) else return
@@ -32,6 +30,6 @@ pub fn press(key: KeyEvent) {
     :inner => lookout.choose(:inner)
     :middle => lookout.choose(:middle)
     :outer => lookout.choose(:outer)
-    :help => @shows_help = true
+    :help => dialogs.show_help(true)
   }
 }

@@ -4,12 +4,11 @@ import ../rules/route { Route }
 import ../rules/story { Story }
 import ../sound/organ
 import ../sound/tune
+import ./dialogs
 import ./lookout
 import ./playback
 import ./progress
 import ./sketch
-
-pub var shows_scorecard = false
 
 // Once a round can't be tried again, the pictures can show the dash that it was built around.
 pub live can_show_perfect_dash = progress.current.stage == :won or progress.current.is_over()
@@ -81,7 +80,7 @@ pub action go_on() {
   if playback.showing == :plan {
     playback.show(:own_run(:playing))
   } else if progress.current.is_over() {
-    @shows_scorecard = true
+    dialogs.show_scorecard(true)
   } else {
     leave_round()
   }
@@ -108,10 +107,8 @@ pub fn back_to_own_run() {
   lookout.choose(@ring_at_the_end)
 }
 
-pub fn close_scorecard() { @shows_scorecard = false }
-
 pub fn start_game(seed: Int) {
-  close_scorecard()
+  dialogs.show_scorecard(false)
   progress.start_game(seed)
   playback.show(:plan)
   sketch.start_over()

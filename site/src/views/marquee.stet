@@ -3,7 +3,7 @@ import icons { Icon }
 import ../rules/commentary
 import ../rules/game { rounds, tickets_per_game }
 import ../sound/organ
-import ../state/commands
+import ../state/dialogs
 import ../state/progress
 
 pub view Marquee() {
@@ -16,7 +16,7 @@ pub view Marquee() {
       <div><dt>"Score"</dt><dd id="score">{progress.current.points().with_commas()}</dd></div>
     </dl>
     <div class="row">
-      <button class="small" on.click={commands.show_help(true)}>"How to play"</button>
+      <button class="small" on.click={dialogs.show_help(true)}>"How to play"</button>
       <MuteButton/>
     </div>
   </header>
