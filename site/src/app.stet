@@ -4,6 +4,7 @@ import widgets/toasts
 import widgets/tooltips
 import ./state/commands
 import ./state/dialogs
+import ./state/music  // Nothing calls this, but its task has to be in the page.
 import ./views/above { AboveView }
 import ./views/booth { Booth }
 import ./views/fit

@@ -2,7 +2,7 @@
 import widgets/shortcuts
 import ./dialogs
 import ./lookout
-import ./session
+import ./main_button
 import ./sketch
 
 pub type Action = go_on | wait | undo | clear | inner | middle | outer | help
@@ -23,7 +23,7 @@ var listener = shortcuts.Listener()
 pub fn press(key: KeyEvent) {
   chosen = @listener.press(key, @all) else return
   match chosen {
-    :go_on => if not key.repeat { session.go_on() }
+    :go_on => if not key.repeat { main_button.press() }
     :wait => sketch.wait()
     :undo => sketch.undo_last()
     :clear => sketch.clear()

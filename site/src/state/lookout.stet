@@ -5,7 +5,13 @@ import ../rules/spot { Spot }
 pub var ring = Ring.outer
 pub var follows_line = true
 
+// "Back to your run" returns to the ring that was being ridden when the player's music stopped.
+var remembered = @ring
+
 pub fn choose(chosen: Ring) { @ring = chosen }
+
+pub fn remember() { @remembered = @ring }
+pub fn restore() { @ring = @remembered }
 
 pub fn set_following(is_on: Bool) { @follows_line = is_on }
 

@@ -29,6 +29,17 @@ pub live can_draw = playback.showing == :plan
 pub live can_extend = @can_draw and @route.ticks() < progress.round.music
 pub live can_undo = @can_draw and @history.can_undo()
 
+// The rules are proved of any line in any round. These check that the page gives them the right
+// ones.
+tested claim @route.start() == progress.round.start
+tested claim @route.ticks() <= progress.round.music
+
+tested claim every step in 1..=@route.ticks() {
+  if @route.waits[step] {
+    @route.spots[step] == progress.round.carousel.carry(@route.spots[step - 1])
+  }
+}
+
 // A press on the line cuts it there, and a press anywhere else extends it.
 pub fn press(pointer: Int, spot: Spot) {
   if not @can_draw { return }

@@ -4,7 +4,7 @@ import ../paint/camera { horizon }
 import ../rules/spot { Point, Spot }
 import ../rules/story { in_seconds }
 import ../state/playback
-import ../state/session
+import ../state/shown
 import ../state/sketch
 import ./button { Button }
 import ./easel { Easel }
@@ -33,13 +33,13 @@ pub view AboveView() {
       <h2>"From above"</h2>
       <p>
         if playback.showing is :perfect_dash(_) { "This dash takes " } else { "Your line takes " }
-        <b id="line-time">{in_seconds(session.shown_line.ticks())}</b>
+        <b id="line-time">{in_seconds(shown.line.ticks())}</b>
       </p>
     </header>
     <div class="board">
       <Easel
         id="above"
-        scene={session.scene}
+        scene={shown.scene}
         viewpoint={:above}
         aria-label="The carousel from above"
         tabindex="0"

@@ -2,18 +2,20 @@
 import icons { Icon }
 import ../rules/commentary
 import ../rules/score { Score }
+import ../state/main_button
 import ../state/playback
 import ../state/progress
-import ../state/session
+import ../state/replay
+import ../state/shown
 import ../state/sketch
 import ./button { Button }
 import ./seats { Seats }
 
-live has_seat = session.story.player.seat is not none
+live has_seat = shown.story.player.seat is not none
 
 live headline = match playback.showing {
   :plan if sketch.is_blank => "Steal a seat"
-  :plan if not session.is_revealed => "Aim for where it will be"
+  :plan if not shown.is_revealed => "Aim for where it will be"
   :plan => if @has_seat { "I foresee a seat" } else { "I foresee no seat" }
   :own_run(:playing) => "The music is playing…"
   :own_run(:stopped) => if @has_seat { "You have a seat!" } else { "Left standing" }
@@ -21,7 +23,7 @@ live headline = match playback.showing {
 }
 
 fn go_back() {
-  session.back_to_own_run()
+  replay.go_back()
   Window.focus("watch")
 }
 
@@ -29,9 +31,9 @@ pub view Booth() {
   <aside class="booth">
     <div class="dock">
       <p aria-hidden="true">{@headline}</p>
-      <Button class="primary go" is_off={not session.can_go_on} on.press={session.go_on()}>
+      <Button class="primary go" is_off={not main_button.can_press} on.press={main_button.press()}>
         <Icon name={icons.music}/>
-        {session.next_step}
+        {main_button.label}
       </Button>
     </div>
     <div class="barker" role="status">
@@ -43,17 +45,12 @@ pub view Booth() {
         :perfect_dash(_) => <PerfectDash/>
       }
     </div>
-    if session.can_show_perfect_dash {
+    if replay.can_watch {
       <div class="replays">
-        <Button
-          id="watch"
-          class="small"
-          is_off={playback.is_playing}
-          on.press={session.show_perfect_dash()}
-        >
+        <Button id="watch" class="small" is_off={playback.is_playing} on.press={replay.watch()}>
           <Icon name={icons.eye}/>"Watch a perfect dash"
         </Button>
-        if session.can_go_back {
+        if replay.can_go_back {
           <button class="small" on.click={go_back()}>
             <Icon name={icons.undo_2}/>"Back to your run"
           </button>
@@ -95,10 +92,10 @@ view Advice() {
       <b class="pole">"striped poles"</b>
       " on the way."
     </p>
-  } else if session.is_revealed {
-    <p id="ending">{commentary.ending(progress.round, session.story)}</p>
-    <p id="tally">{commentary.tally(session.story, progress.round.music)}</p>
-    if session.story.player.seat is none {
+  } else if shown.is_revealed {
+    <p id="ending">{commentary.ending(progress.round, shown.story)}</p>
+    <p id="tally">{commentary.tally(shown.story, progress.round.music)}</p>
+    if shown.story.player.seat is none {
       <p>"Try ending in an animal's dashed circle, which is where it will be by then."</p>
     }
   } else {
@@ -124,7 +121,7 @@ view Teller() {
 }
 
 view SoFar() {
-  <p id="tally">{commentary.tally(session.story, playback.tick)}</p>
+  <p id="tally">{commentary.tally(shown.story, playback.tick)}</p>
 }
 
 view PerfectDash() {
@@ -132,14 +129,14 @@ view PerfectDash() {
 }
 
 view Verdict() {
-  ending = commentary.ending(progress.round, session.story)
+  ending = commentary.ending(progress.round, shown.story)
 
   if progress.current.stage == :won and progress.current.wins.last() is some(win) {
     <p id="ending">"{ending} {win.left_standing.title} is out."</p>
     <Receipt score={win.score}/>
   } else {
     <p id="ending">{ending}</p>
-    <p id="tally">{commentary.tally(session.story, progress.round.music)}</p>
+    <p id="tally">{commentary.tally(shown.story, progress.round.music)}</p>
     <p id="ticket">{commentary.lost_ticket(progress.current.tickets)}</p>
   }
 }

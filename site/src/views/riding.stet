@@ -2,7 +2,7 @@
 import widgets/tabs
 import ../rules/carousel { Ring }
 import ../state/lookout
-import ../state/session
+import ../state/shown
 import ./easel { Easel }
 
 pub view RidingView() {
@@ -22,7 +22,7 @@ pub view RidingView() {
     <tabs.Panel id="rings">
       <Easel
         id="riding"
-        scene={session.scene}
+        scene={shown.scene}
         viewpoint={:riding(lookout.ring)}
         aria-label="The carousel from the {lookout.ring.name} ring"
       />

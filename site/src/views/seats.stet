@@ -4,7 +4,7 @@ import ../rules/cast { Character }
 import ../rules/story { in_seconds }
 import ../state/playback
 import ../state/progress
-import ../state/session
+import ../state/shown
 
 pub view Seats() {
   <ul class="seats" aria-label="Seats">
@@ -12,9 +12,9 @@ pub view Seats() {
       <li style.color={rival.character.color}>
         <Portrait character={rival.character}/>
         <b>{rival.character.animal.title}</b>
-        if session.story.rider_of(animal, progress.round) is some((name, since))
+        if shown.story.rider_of(animal, progress.round) is some((name, since))
             and since <= playback.tick
-            and session.is_revealed {
+            and shown.is_revealed {
           <span class="taken">"{name} sat at {in_seconds(since)}"</span>
         } else {
           <span>"{rival.character.title} due at {in_seconds(rival.route.ticks())}"</span>

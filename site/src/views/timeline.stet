@@ -3,7 +3,7 @@ import ../rules/carousel { Tick }
 import ../rules/story { in_seconds }
 import ../state/playback
 import ../state/progress
-import ../state/session
+import ../state/shown
 
 pub view Timeline() {
   <section class="timeline">
@@ -29,7 +29,7 @@ pub view Timeline() {
         on.input={playback.seek(value)}
       />
       <div class="pins below" aria-hidden="true">
-        <Pin tick={session.story.player.walked} name="You" color="#fff6e0"/>
+        <Pin tick={shown.story.player.walked} name="You" color="#fff6e0"/>
       </div>
     </div>
     <p>"Music stops" <b id="music">{in_seconds(progress.round.music)}</b></p>
