@@ -3,7 +3,6 @@ import ./carousel { Carousel, Tick, ticks_per_second }
 import ./retry { head_start_ticks }
 import ./round { Round }
 import ./story { Story, in_seconds }
-import ./walker { Seat }
 
 pub const head_start = "{(F64(head_start_ticks) / F64(ticks_per_second)).to_fixed(1)}s head start"
 
@@ -22,16 +21,17 @@ pub fn ending(round: Round, story: Story) -> Text {
 }
 
 fn outcome(round: Round, story: Story) -> Text {
-  if (story.player.seat else story.first_arrival) is some(arrival) { return race(round, arrival) }
+  if story.player.seat is some(seat) { return race(round, seat.animal, seat.since) }
+  if story.first_arrival is some(arrival) { return race(round, arrival.animal, arrival.tick) }
   miss = story.miss else return "No empty animal comes by while you stand at the end of your line."
   "You miss the {round.rivals[miss.animal].character.animal.title} by {in_meters(miss.gap)}."
 }
 
-fn race(round: Round, arrival: Seat) -> Text {
-  rival = round.rivals[arrival.animal]
+fn race(round: Round, animal: Size, arrival: Tick) -> Text {
+  rival = round.rivals[animal]
   name = rival.character.title
-  lead = rival.route.ticks() - arrival.since
-  reach = "You reach the {rival.character.animal.title} at {in_seconds(arrival.since)}"
+  lead = rival.route.ticks() - arrival
+  reach = "You reach the {rival.character.animal.title} at {in_seconds(arrival)}"
   if lead == 0 { return "{reach}, just as {name} does, and ties go to you." }
   "{reach}, {in_seconds(lead.abs())} {if lead > 0 { "before" } else { "after" }} {name}."
 }

@@ -60,7 +60,7 @@ test "the nearer of two animals is named, and of equals the first listed" {
 
 test "an animal isn't missed while the player waits in the middle of their line" {
   var route = walk_in(70, 60)
-  route.pause(40, gripping, 150)
+  route.wait(40, gripping, 150)
   expect told(gripping_duel(70), route) == "You miss the Unicorn by 0.28 m."
   route.head_for(at(7300, 90), 150)
   expect told(gripping_duel(70), route) == nothing_comes

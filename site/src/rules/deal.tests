@@ -74,7 +74,7 @@ test "a wait at the end of any line changes nothing, since the player would stan
   round = deal(seed, level, survivors(seed, level)).round
   var route = drawn(round, moves)
   plain = Ride(round, route)
-  route.pause(wait, round.carousel, round.music)
+  route.wait(wait, round.carousel, round.music)
   waited = Ride(round, route)
   expect waited.bumps() == plain.bumps() and waited.grabs(round) == plain.grabs(round)
   for i, walker in plain.last().walkers {
@@ -97,7 +97,7 @@ test "a run isn't clear if a pole, the music or another animal could keep a riva
 
 test "a run isn't clear if it ends in a wait, since the rival would sit before they're due" {
   var round = duel(60)
-  round.rivals[0].route.pause(1, round.carousel, round.music)
+  round.rivals[0].route.wait(1, round.carousel, round.music)
   expect not is_run_clear(round, 0)
 }
 

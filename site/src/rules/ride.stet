@@ -9,6 +9,9 @@ import ./rulebook {
 import ./spot { Spot }
 import ./walker { Seat }
 
+// The player is beside an animal at this tick, which gets them no seat if it's taken.
+pub data Arrival { animal: Size, tick: Tick }
+
 // An animal, and how far out of the player's reach it is.
 pub data Miss { animal: Size, gap: Int }
 
@@ -43,12 +46,10 @@ pub fn Ride.last(self) -> read Crowd { @crowds[@crowds.size - 1] }
 
 pub fn Ride.player_seat(self) -> Seat? { @last().player().seat }
 
-pub fn Ride.first_arrival(self, round: Round) -> Seat? {
+pub fn Ride.first_arrival(self, round: Round) -> Arrival? {
   for tick, crowd in @crowds {
     for animal, rival in round.rivals {
-      if crowd.player().has_arrived(rival.mount, round, tick) {
-        return Seat { animal, since: tick }
-      }
+      if crowd.player().has_arrived(rival.mount, round, tick) { return Arrival { animal, tick } }
     }
   }
 

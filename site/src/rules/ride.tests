@@ -24,7 +24,7 @@ test "someone who waits takes the animal that comes by, and rides on with it" {
 
 test "someone whose line ends in a wait takes the animal that comes by during it" {
   var route = walk_in(60, 20)
-  route.pause(60, loose, 150)
+  route.wait(60, loose, 150)
   expect seats(Ride(duel(60), route)) == [seat(0, 53), none]
 }
 
@@ -109,7 +109,7 @@ test "someone who's floored isn't carried, and the rest of their arc follows lat
   // This pole is just beyond the line's last step, and has gone on by the time the player is up.
   round = Round { ..gripping_duel(60), poles: [Fixture { ring: :outer, home: at(6900, 40) }] }
   var route = walk_in(60, 20)
-  route.pause(each(0, 6), gripping, 150)
+  route.wait(each(0, 6), gripping, 150)
   ride = Ride(round, route)
   expect ride.bumps() == [20]
   expect ride.trail(0)[41] == at(7300, 60) and ride.trail(0)[51] == at(7300, 70)
@@ -131,7 +131,7 @@ test "someone who's carried meets the next ring's poles and brass where they are
 
 test "an arc beside an animal is arriving at the end of a line, but not in its middle" {
   var route = walk_in(60, 60)
-  route.pause(6, gripping, 150)
+  route.wait(6, gripping, 150)
   expect Ride(gripping_duel(60), route).player_seat() == seat(0, 60)
   route.head_for(at(7000, 66), 150)
   expect Ride(gripping_duel(60), route).player_seat() == seat(0, 69)
@@ -173,7 +173,7 @@ test "in round 3 waiting on the middle lane gets no nearer, but walking back alo
   var route = straight_to(round, :middle, 90)
   expect route.ticks() == 42 and told(round, route) == "You miss the Unicorn by 1.89 m."
 
-  for _ in 0..5 { route.pause(6, round.carousel, round.music) }
+  for _ in 0..5 { route.wait(6, round.carousel, round.music) }
   expect route.ticks() == 72 and route.tip() == Spot { radius: 5100, angle: 13_290 }
   expect told(round, route) == "You miss the Unicorn by 1.89 m."
 

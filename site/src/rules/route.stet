@@ -95,7 +95,7 @@ pub fn Route.steer(edit self, degrees: F64, steps: Tick, music: Tick) {
 }
 
 // Stands for this many ticks, or until the music stops.
-pub fn Route.pause(edit self, ticks: Tick, carousel: Carousel, music: Tick) {
+pub fn Route.wait(edit self, ticks: Tick, carousel: Carousel, music: Tick) {
   claim is_drawn_on(old self, self, music)
   claim if old @ticks() <= music { @ticks() == min(old @ticks() + ticks, music) }
   claim every step in old @spots.size..@spots.size {

@@ -11,7 +11,7 @@ test "a line is walked at three meters a second" {
 test "a line ends when the music does" {
   var route = Route(at(9000, 90))
   route.head_for(at(3000, 90), 20)
-  route.pause(5, loose, 20)
+  route.wait(5, loose, 20)
   expect route.ticks() == 20 and route.tip() == at(7000, 90)
 }
 
@@ -28,9 +28,9 @@ test "any spot can be reached from any other" (start: Spot, target: Spot) {
   expect route.tip().distance_to(nearest_walkable(target)) < stride
 }
 
-test "a pause takes time and goes nowhere" {
+test "a wait takes time and goes nowhere" {
   var route = Route(at(9000, 90))
-  route.pause(6, loose, 300)
+  route.wait(6, loose, 300)
   route.head_for(at(8000, 90), 300)
   expect route.after(6) == at(9000, 90) and route.ticks() == 16
 }
@@ -48,14 +48,14 @@ test "a line can be cut at the step nearest to a spot" {
 test "steering goes on from the last step that moved, and at first toward the organ" {
   var route = Route(at(9000, 90))
   route.steer(0.0, 50, 300)
-  route.pause(4, loose, 300)
+  route.wait(4, loose, 300)
   route.steer(90.0, 30, 300)
   expect route.ticks() == 84 and route.tip().distance_to(Spot { radius: 5000, angle: 5313 }) < 20
 }
 
-test "a pause on a gripping ring is an arc, which may outrun a stride, and can be cut like the rest" {
+test "a wait on a gripping ring is an arc, which may outrun a stride, and can be cut like the rest" {
   var route = Route(at(4000, 90))
-  route.pause(6, gripping, 300)
+  route.wait(6, gripping, 300)
   expect route.ticks() == 6 and route.tip() == at(4000, 108)
   expect route.after(0).distance_to(route.after(1)) > 2 * stride
 
@@ -70,13 +70,13 @@ test "a Wait on a border goes with the ring inside it, and one on the boardwalk 
   (number, radius, angle) = each((2, 4000, 9000 - 1404), (2, 4001, 9000), (5, 9300, 9000))
   round = first_try(number)
   var route = Route(at(radius, 90))
-  route.pause(6, round.carousel, round.music)
+  route.wait(6, round.carousel, round.music)
   expect route.ticks() == 6 and route.tip() == Spot { radius, angle }
 }
 
 test "steering goes on the way that an arc was heading" {
   var route = Route(at(7300, 84))
-  route.pause(6, gripping, 300)
+  route.wait(6, gripping, 300)
   route.steer(0.0, 10, 300)
   expect (route.tip().point() - Point { x: -1000.0, y: 7309.0 }).length() < 10.0
 }

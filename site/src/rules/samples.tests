@@ -17,7 +17,7 @@ pub fn on_outer(degrees: Int) -> Fixture { Fixture { ring: :outer, home: at(7300
 // Waits on the boardwalk and then walks straight in, to reach the outer lane at `arrival`.
 pub fn walk_in(degrees: Int, arrival: Tick) -> Route {
   var route = Route(at(9300, degrees))
-  route.pause(arrival - 20, loose, longest_tune)
+  route.wait(arrival - 20, loose, longest_tune)
   route.head_for(at(7300, degrees), longest_tune)
   route
 }
@@ -79,7 +79,7 @@ pub fn drawn(round: Round, moves: [Move]) -> Route {
         route.head_for(round.rivals[Int(rival) % round.rivals.size].route.tip(), round.music)
       }
       :steer(degrees) => route.steer(F64(degrees), 3, round.music)
-      :wait(ticks) => route.pause(ticks, round.carousel, round.music)
+      :wait(ticks) => route.wait(ticks, round.carousel, round.music)
       :back_up(ticks) => route.cut_to(max(route.ticks() - ticks, 0))
     }
   }

@@ -2,7 +2,7 @@
 import ./carousel { Carousel, Fixture, Tick, ticks_per_second }
 import ./crowd { Crowd }
 import ./outcomes
-import ./ride { Miss, Ride }
+import ./ride { Arrival, Miss, Ride }
 import ./round { Round }
 import ./route { Route }
 import ./rulebook { as_drawn, is_first_touch, is_hit, is_nearest_miss, is_well_laid }
@@ -29,7 +29,7 @@ pub data Story {
   rivals: List<Track>,
   grabs: List<Tick?>,
   // The first animal that the player arrives at, even if it's taken.
-  first_arrival: Seat?,
+  first_arrival: Arrival?,
   // These two are only for a player who gets no seat.
   miss: Miss? = none,
   seat_without_poles: Seat? = none,

@@ -18,7 +18,7 @@ test "a plan follows the line, and doesn't say how it ends" {
 test "a line runs to the end of its last wait, unless the player has sat by then" {
   (wait, walked) = each((12, 32), (60, 53))
   var route = walk_in(60, 20)
-  route.pause(wait, loose, 150)
+  route.wait(wait, loose, 150)
   expect Story.of(duel(60), route).player.walked == walked
 }
 

@@ -8,7 +8,7 @@ import ./playback
 import ./progress
 
 // A press this near the line takes hold of it.
-const grip = 500
+const press_reach = 500
 
 // A drag back along the last few steps, within this distance of them, rubs them out.
 const retrace_reach = 250
@@ -46,8 +46,8 @@ pub fn press(pointer: Int, spot: Spot) {
   if @stroke is some(stroke) and stroke.pointer != pointer { return }
   finish_stroke()
   before = copy @route
-  if @route.step_near(spot, grip) is some(step) {
-    if @route.tip().distance_to(spot) > grip { @route.cut_to(step) }
+  if @route.step_near(spot, press_reach) is some(step) {
+    if @route.tip().distance_to(spot) > press_reach { @route.cut_to(step) }
   } else {
     @route.head_for(spot, progress.round.music)
   }
@@ -61,7 +61,7 @@ pub fn drag(pointer: Int, spot: Spot) {
   if held.pointer != pointer { return }
 
   // A hand seldom lands exactly on the tip. If the line followed it at once, it would get a kink.
-  if @route.ticks() == held.first_step and @route.tip().distance_to(spot) <= grip { return }
+  if @route.ticks() == held.first_step and @route.tip().distance_to(spot) <= press_reach { return }
   recent = max(held.first_step, @route.ticks() - retrace_steps)
   if @route.step_near(spot, retrace_reach, from: recent) is some(step) and step < @route.ticks() {
     @route.cut_to(step)
@@ -101,7 +101,7 @@ fn change(make_change: fn(edit Route)) {
 }
 
 pub fn wait() {
-  change(line => line.pause(wait_ticks, progress.round.carousel, progress.round.music))
+  change(line => line.wait(wait_ticks, progress.round.carousel, progress.round.music))
 }
 
 pub fn steer(degrees: F64) {
