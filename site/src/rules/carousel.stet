@@ -1,5 +1,5 @@
 // The turning rings, and what the fairground looks like to someone who rides one.
-import ./rulebook { after_standing }
+import ./rulebook { after_standing, is_on }
 import ./spot { Spot }
 
 pub const ticks_per_second = 30
@@ -19,8 +19,13 @@ pub table Ring | title: Str | lane: Int {
   outer        | "Outer"    | 7300
 }
 
+// A place on a border belongs to the ring inside it, so a ring has its outer edge and not its inner
+// one. The organ's wall has no ring inside it, and goes to the inner ring.
 pub fn ring_under(spot: Spot) -> Ring? {
-  Ring.all.first_where(ring => (spot.radius - ring.lane).abs() <= ring_width / 2)
+  claim every ring: Ring { (result == ring) == is_on(ring, spot) }
+
+  if spot.radius == organ_radius { return :inner }
+  Ring.all.first_where(ring => -ring_width / 2 < spot.radius - ring.lane <= ring_width / 2)
 }
 
 // The angle that a ring turns in a tick. It's negative for one that turns counterclockwise.

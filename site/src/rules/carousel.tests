@@ -14,9 +14,13 @@ test "to a rider, someone who stands still drifts backward" {
 test "the rings reach from the organ to the rim" {
   expect ring_under(at(organ_radius - 1, 0)) is none
   expect ring_under(at(organ_radius, 0)) == Ring.inner
-  expect ring_under(at(4001, 0)) == Ring.middle
   expect ring_under(at(rim_radius, 0)) == Ring.outer
   expect ring_under(at(rim_radius + 1, 0)) is none
+}
+
+test "a place on a border belongs to the ring inside it" {
+  expect ring_under(at(4000, 0)) == Ring.inner and ring_under(at(4001, 0)) == Ring.middle
+  expect ring_under(at(6200, 0)) == Ring.middle and ring_under(at(6201, 0)) == Ring.outer
 }
 
 test "a ring that grips carries whoever stands on it, up to and including its outer edge" {

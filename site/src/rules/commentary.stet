@@ -1,8 +1,8 @@
-// Says in words which rings grip, how the player's dash ends, and what a loss leads to.
+// Puts into words a time, which rings grip, how the player's dash ends, and what a loss leads to.
 import ./carousel { Carousel, Tick, ticks_per_second }
 import ./retry { head_start_ticks }
 import ./round { Round }
-import ./story { Story, in_seconds }
+import ./story { Story }
 
 pub const head_start = "{(F64(head_start_ticks) / F64(ticks_per_second)).to_fixed(1)}s head start"
 
@@ -35,6 +35,9 @@ fn race(round: Round, animal: Size, arrival: Tick) -> Text {
   if lead == 0 { return "{reach}, just as {name} does, and ties go to you." }
   "{reach}, {in_seconds(lead.abs())} {if lead > 0 { "before" } else { "after" }} {name}."
 }
+
+// There are two decimals, so that no two ticks look like a tie.
+pub fn in_seconds(ticks: Int) -> Text { "{(F64(ticks) / F64(ticks_per_second)).to_fixed(2)}s" }
 
 // This rounds up to a centimeter, so that no miss looks like none.
 fn in_meters(millimeters: Int) -> Text {

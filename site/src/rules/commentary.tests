@@ -14,6 +14,8 @@ fn standing_at(spot: Spot, round: Round) -> Text {
 
 fn ending_of(degrees: Int, arrival: Tick) -> Text { told(duel(degrees), walk_in(degrees, arrival)) }
 
+expect in_seconds(45) == "1.50s" and in_seconds(46) == "1.53s"
+
 expect ending_of(60, 60) == "You reach the Unicorn at 2.00s, 1.00s before Zita."
 
 expect ending_of(90, 90) == "You reach the Unicorn at 3.00s, just as Zita does, and ties go to you."

@@ -2,14 +2,14 @@
 // takes only the strides from the line, and works out every arc for itself.
 import ./carousel { Fixture, Ring }
 import ./cast { Character }
-import ./commentary
+import ./commentary { in_seconds }
 import ./deal { Level, deal }
 import ./retry { with_head_start }
 import ./round { Round }
 import ./route { Route }
 import ./samples { Move, drawn }
 import ./spot { Spot }
-import ./story { Story, in_seconds }
+import ./story { Story }
 
 // Where the player is at one tick, and whether they're on their feet with nowhere left to walk.
 data Beat { spot: Spot, has_stopped: Bool }

@@ -1,9 +1,10 @@
 import ./cast { Character }
+import ./commentary { in_seconds }
 import ./deal { Level, deal }
 import ./game { Game }
 import ./ride { Ride }
 import ./samples { Move, drawn, duel, first_try, game_in_round, straight_to, told, walk_in }
-import ./story { Story, in_seconds }
+import ./story { Story }
 
 // Runs a retry with the player out of the way, and says how much later each rival sits.
 fn delays(first: Round) -> List<Int> {

@@ -1,10 +1,11 @@
 import ./carousel { Fixture }
+import ./commentary { in_seconds }
 import ./round { Rival }
 import ./samples {
   at, duel, first_try, game_in_round, gripping, gripping_duel, loose, on_outer, straight_to, told,
   walk_in,
 }
-import ./story { Story, in_seconds }
+import ./story { Story }
 
 fn seats(ride: Ride) -> List<Seat?> { ride.last().walkers.map(walker => walker.seat) }
 

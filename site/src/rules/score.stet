@@ -5,6 +5,9 @@ pub const brass_points = 100
 pub const photo_finish_points = 50
 pub const bump_cost = 30
 
+// Poles after this many cost nothing more, so that a win is always worth something.
+pub const most_bumps_charged = 3
+
 // It's a photo finish if the player sits no more than this many ticks before the rival arrives.
 pub const photo_finish_ticks = 6
 
@@ -32,7 +35,7 @@ pub fn Score.items(self) -> List<Item> {
   if @bumps > 0 {
     items.push(Item {
       label: @bumps.with_noun("pole", "poles"),
-      points: -min(@bumps, 3) * bump_cost,
+      points: -min(@bumps, most_bumps_charged) * bump_cost,
     })
   }
 

@@ -1,5 +1,5 @@
 // What happens to everyone in a round. The pictures, the words and the score all come from this.
-import ./carousel { Carousel, Fixture, Tick, ticks_per_second }
+import ./carousel { Carousel, Fixture, Tick }
 import ./crowd { Crowd }
 import ./outcomes
 import ./ride { Arrival, Miss, Ride }
@@ -151,6 +151,3 @@ pub fn Story.with_plan(self, route: Route, carousel: Carousel) -> Story {
 
   Story { ..self, player: Track { spots, walked: route.ticks() } }
 }
-
-// There are two decimals, so that no two ticks look like a tie.
-pub fn in_seconds(ticks: Int) -> Text { "{(F64(ticks) / F64(ticks_per_second)).to_fixed(2)}s" }

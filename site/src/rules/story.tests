@@ -1,7 +1,5 @@
 import ./samples { at, duel, gripping, gripping_duel, loose, on_outer, walk_in }
 
-expect in_seconds(45) == "1.50s" and in_seconds(46) == "1.53s"
-
 test "a plan follows the line, and doesn't say how it ends" {
   round = Round { ..duel(60), poles: [on_outer(10)], brass: [on_outer(25)] }
   plan = Story.of(round, Route(round.start)).with_plan(walk_in(60, 20), loose)

@@ -1,8 +1,8 @@
 // The view from above, on which the player draws.
 import icons { Icon }
 import ../paint/camera { horizon }
+import ../rules/commentary { in_seconds }
 import ../rules/spot { Point, Spot }
-import ../rules/story { in_seconds }
 import ../state/playback
 import ../state/shown
 import ../state/sketch

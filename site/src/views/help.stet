@@ -1,11 +1,13 @@
 // How to play.
 import widgets/dialog
 import widgets/shortcuts
-import ../rules/commentary
+import ../rules/commentary { in_seconds }
 import ../rules/score
-import ../rules/story { in_seconds }
 import ../rules/walker { daze_ticks }
 import ../state/commands
+
+// The help spells this number out.
+expect score.most_bumps_charged == 3
 
 pub view Help(on.close) {
   <dialog.Dialog class="help" aria-label="How to play" on.close={on.close()}>

@@ -1,7 +1,7 @@
 // The round's animals, with who's due at each and, in the end, who has it.
 import ../paint/figures
 import ../rules/cast { Character }
-import ../rules/story { in_seconds }
+import ../rules/commentary { in_seconds }
 import ../state/playback
 import ../state/progress
 import ../state/shown

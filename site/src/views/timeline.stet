@@ -1,6 +1,6 @@
 // A slider over the length of the tune, with a pin where each walker stops.
 import ../rules/carousel { Tick }
-import ../rules/story { in_seconds }
+import ../rules/commentary { in_seconds }
 import ../state/playback
 import ../state/progress
 import ../state/shown
