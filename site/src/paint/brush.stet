@@ -5,10 +5,20 @@ import ../rules/spot { Point }
 
 pub type Pen = CanvasRenderingContext2D
 
-pub const ink = "#1a0f24"
-pub const cream = "#fff6e0"
-pub const gold = "#ffc93c"
-pub const red = "#ff3b4e"
+// style.css has the first three too, since a style sheet can't read them from here.
+pub const ink: Literal = "#1a0f24"
+pub const cream: Literal = "#fff6e0"
+pub const gold: Literal = "#ffc93c"
+pub const red: Literal = "#ff3b4e"
+
+// One of those colors, with what's under it showing through.
+pub fn thinned(color: Str, opacity: F64) -> Text {
+  channels = [1, 3, 5].map(at => {
+    "{color[at..at + 2].parse_digits(16) else panic("a color is six hex digits")}"
+  })
+
+  "rgb({channels.join(" ")} / {opacity})"
+}
 
 pub fn circle(pen: Pen, center: Point, radius: F64) {
   pen.begin_path()

@@ -1,5 +1,6 @@
 // The carved animals, as SVG paths that fit a box from -55 to 55. They all face right.
 import ../rules/cast { Animal, Character }
+import ./brush { gold, ink }
 
 // A shape with a width is a line, and one without is filled.
 pub data Shape { path: Literal, color: Literal, width: F64 = 0.0 }
@@ -32,8 +33,8 @@ table coat(animal: Animal) -> Literal {
 pub fn animal_of(character: Character) -> List<Shape> {
   (color, hide) = (character.color, coat(character.animal))
   trim: List<Shape> = match character.animal {
-    :unicorn => [Shape { path: mane, color }, Shape { path: horn, color: "#ffc93c" }]
-    :zebra => [Shape { path: bands, color: "#1a0f24", width: 2.8 }, Shape { path: mane, color }]
+    :unicorn => [Shape { path: mane, color }, Shape { path: horn, color: gold }]
+    :zebra => [Shape { path: bands, color: ink, width: 2.8 }, Shape { path: mane, color }]
     :pegasus => [Shape { path: mane, color }, Shape { path: wing, color }]
     :stag => [Shape { path: antlers, color, width: 3.2 }]
     :pony => [Shape { path: mane, color }]
@@ -44,7 +45,7 @@ pub fn animal_of(character: Character) -> List<Shape> {
     Shape { path: legs, color: hide, width: 5.5 },
     Shape { path: body, color: hide },
     Shape { path: saddle, color },
-    Shape { path: eye, color: "#1a0f24", width: 3.4 },
+    Shape { path: eye, color: ink, width: 3.4 },
   ]
 
   shapes + trim

@@ -10,6 +10,8 @@ import ./camera { Camera }
 import ./figures { Shape }
 
 const figure_scale = 17.0
+const animal_halo = brush.thinned(ink, 0.6)
+const ghost_halo = brush.thinned(ink, 0.45)
 
 // Each has a halo that's as wide as its reach, so a line touches it just where it looks to.
 pub fn paint(pen: Pen, camera: Camera, round: Round, story: Story) {
@@ -23,7 +25,7 @@ pub fn paint_ghosts(pen: Pen, camera: Camera, round: Round, story: Story) {
   for rival in round.rivals {
     if rival.route.ticks() < camera.tick() { continue }
     center = camera.fixture(rival.mount)
-    disc(pen, center, F64(animal_reach), "rgb(26 15 36 / 0.45)")
+    disc(pen, center, F64(animal_reach), ghost_halo)
     faded(
       pen,
       0.8,
@@ -41,7 +43,7 @@ pub fn paint_ghosts(pen: Pen, camera: Camera, round: Round, story: Story) {
 
 fn animal(pen: Pen, camera: Camera, rival: Rival) {
   center = camera.fixture(rival.mount)
-  disc(pen, center, F64(animal_reach), "rgb(26 15 36 / 0.6)")
+  disc(pen, center, F64(animal_reach), animal_halo)
   hoop(pen, center, F64(animal_reach), rival.character.color, 55.0)
   figure(pen, camera, rival.mount, outline(figures.animal_of(rival.character)))
 }

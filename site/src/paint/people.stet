@@ -10,6 +10,7 @@ import ./figures
 import ./fixtures
 
 const players_hat: Literal = "#ffffff"
+const hatband = brush.thinned(ink, 0.55)
 
 pub fn paint(pen: Pen, camera: Camera, round: Round, story: Story) {
   for i, track in story.rivals {
@@ -23,7 +24,7 @@ pub fn paint(pen: Pen, camera: Camera, round: Round, story: Story) {
 fn person(pen: Pen, camera: Camera, round: Round, track: Track, name: Str, color: Literal) {
   center = camera.walker(track)
   if track.seat is some(seat) and seat.since <= camera.tick() {
-    shapes = figures.rider("#1a0f24", bulk: 8.0) + figures.rider(color, bulk: 3.0)
+    shapes = figures.rider(ink, bulk: 8.0) + figures.rider(color, bulk: 3.0)
     fixtures.figure(pen, camera, round.rivals[seat.animal].mount, fixtures.outline(shapes))
     name_tag(pen, center, name, color, 1280.0)
   } else {
@@ -66,5 +67,5 @@ fn body(pen: Pen, color: Str, stride: F64) {
   pen.fill()
   disc(pen, Point {}, 385.0, ink)
   disc(pen, Point {}, 330.0, color)
-  hoop(pen, Point {}, 200.0, "rgb(26 15 36 / 0.55)", 60.0)
+  hoop(pen, Point {}, 200.0, hatband, 60.0)
 }

@@ -4,7 +4,7 @@ import math { tau }
 import ../rules/carousel { Carousel, Fixture, Ring, organ_radius, ring_width }
 import ../rules/round { Round }
 import ../rules/spot { Point, Spot, full_turn }
-import ./brush { Pen, cream, disc, faded, hoop, placed, polar, stripes }
+import ./brush { Pen, cream, disc, faded, hoop, ink, placed, polar, stripes }
 import ./camera { Camera, horizon }
 import ./figures
 import ./fixtures
@@ -12,6 +12,8 @@ import ./fixtures
 const axle = Point {}
 const fence = horizon - 150.0
 const trim = "#c9973f"
+const no_shade = brush.thinned(ink, 0.0)
+const deep_shade = brush.thinned(ink, 0.55)
 const tooth_size = 380.0
 const arrow_spacing = 300.0
 
@@ -155,8 +157,8 @@ fn organ(pen: Pen) {
   stripes(pen, axle, radius, 8, "#b8324a")
 
   shade = pen.create_radial_gradient(0, 0, 0, 0, 0, radius)
-  shade.add_color_stop(0.2, "rgb(26 15 36 / 0)")
-  shade.add_color_stop(1, "rgb(26 15 36 / 0.55)")
+  shade.add_color_stop(0.2, no_shade)
+  shade.add_color_stop(1, deep_shade)
   brush.circle(pen, axle, radius)
   pen.fill_style = shade
   pen.fill()

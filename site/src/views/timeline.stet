@@ -1,4 +1,5 @@
 // A slider over the length of the tune, with a pin where each walker stops.
+import ../paint/brush { cream }
 import ../rules/carousel { Tick }
 import ../rules/commentary { in_seconds }
 import ../state/playback
@@ -29,7 +30,7 @@ pub view Timeline() {
         on.input={playback.seek(value)}
       />
       <div class="pins below" aria-hidden="true">
-        <Pin tick={shown.story.player.walked} name="You" color="#fff6e0"/>
+        <Pin tick={shown.story.player.walked} name="You" color={cream}/>
       </div>
     </div>
     <p>"Music stops" <b id="music">{in_seconds(progress.round.music)}</b></p>
