@@ -12,8 +12,8 @@ pub live round = @current.deal.round
 live saved_best = storage.slot("best", 0)
 pub live best = @saved_best.value
 
-// An address such as ?carousel=7 always leads to the same first round. The later ones also depend on
-// who goes out.
+// An address such as ?carousel=7 always leads to the same first round. The later ones also depend
+// on who goes out.
 fn linked_seed() -> Int? {
   seed = try (try router.query("carousel")).to_int()
   if 1 <= seed <= carousels { seed } else { none }

@@ -1,0 +1,8 @@
+.scorecard { width: 33rem; max-width: calc(100vw - 1.5rem) }
+.scorecard h2, .scorecard > p { text-align: center }
+.scorecard > p { color: var(--muted-foreground) }
+.scorecard > .row { justify-content: center }
+.scorecard :global(table) { width: 100%; min-width: 0 !important; table-layout: auto }
+.scorecard :global(:is(col, th, td)) { width: auto !important; min-width: 0; padding-inline: 0.4rem !important }
+.parade { display: flex; justify-content: center; gap: 0.5rem }
+.parade :global(svg) { width: 17% }
