@@ -9,9 +9,9 @@
 .swatch.middle { color: #35a3ad }
 .swatch.outer { color: #cf4f80 }
 
-/* On a phone this picture is sized so that both can be seen while drawing. */
+/* On a phone this picture gives way, so that both can be seen. style.css works out its size. */
 @media (width < 44rem) {
-  :global(.fair:not(.low)) .riding :global([role=tabpanel]) { width: min(100%, max(16rem, 100svh - 100vw - 10.3rem)); margin-inline: auto }
+  :global(.fair:not(.low)) .riding :global([role=tabpanel]) { width: min(100%, var(--second-picture)); margin-inline: auto }
 }
 
 :global(.low) .riding :global([role=tab]) { min-height: 0; font-size: 0.8rem; line-height: 1.9rem }
