@@ -122,8 +122,8 @@ These are proved, for any line that you draw:
   place in both views. No view changes a distance, and a ring's poles and animals stand still in its
   own view.
 - **Seats (rule 2).** A seat only goes to someone who has arrived, and is never shared or lost.
-  Nobody loses an animal to a later arrival, you don't lose one to a tie, and you get a seat as soon as
-  you've stopped, on your feet, with an empty animal in reach. In any dealt round or retry, every
+  Nobody loses an animal to a later arrival, you don't lose one to a tie, and you get a seat as soon
+  as you've stopped, on your feet, with an empty animal in reach. In any dealt round or retry, every
   animal ends with a rider, and just one walker has no seat.
 - **Poles and brass rings (rule 3).** Whoever is on their feet follows their line, is floored
   exactly when a pole is in reach at that tick, and stays down for the whole time. A rider goes with
